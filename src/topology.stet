@@ -1,0 +1,113 @@
+// The network that the probes cross, read from the engineer's JSON file and checked.
+import json { Json }
+
+// A node's name is passed to the probe program, so it mustn't look like an option. Spaces, commas
+// and # have meanings in the list of pairs and in the report.
+pub type Name = Text
+  where is_name(it), "must be one word with no comma, and can't begin with - or #"
+
+fn is_name(text: Str) -> Bool {
+  not text.is_empty()
+    and not text.starts_with("-")
+    and not text.starts_with("#")
+    and text.chars.all(c => c != ',' and not c.is_space() and not c.is_unsafe_to_print())
+}
+
+// With a cost of 0, two nodes could each take the other for the cheapest way on.
+pub type Cost = u32 where it >= 1
+
+// Nodes and links are numbered by their positions in the file.
+pub type NodeId = Size
+pub type LinkId = Size
+
+// A link carries traffic both ways between the nodes `a` and `b`.
+pub data Link { name: Text, a: NodeId, b: NodeId, cost: Cost }
+
+pub fn Link.touches(self, node: NodeId) -> Bool { node == @a or node == @b }
+
+pub fn Link.other_end(self, node: NodeId) -> NodeId {
+  if node == @a { @b } else { @a }
+}
+
+pub type Topology {
+  pub readonly nodes: List<Text> = [],
+  pub readonly links: List<Link> = [],
+  node_ids: Map<Text, NodeId> = Map(),
+  link_ids: Map<Text, LinkId> = Map(),
+  static_routes: Map<(NodeId, NodeId), LinkId> = Map(),  // The key is (at, destination).
+}
+
+// The file's own shape, which refers to nodes and links by name.
+data TopologyFile { nodes: List<Name>, links: List<LinkEntry>, routes: List<RouteEntry> = [] }
+data LinkEntry { name: Name, between: (Text, Text), cost: Cost = 1 }
+data RouteEntry { at: Text, to: Text, via: Text }
+
+TopologyFile is Json
+
+pub type Mistake =
+  | repeated_node(Text)
+  | repeated_link(Text)
+  | repeated_route(at: Text, to: Text)
+  | unknown_node(Text)
+  | unknown_link(Text)
+  | link_to_itself(Text)
+  | route_to_itself(Text)
+  | link_is_elsewhere(link: Text, at: Text)
+
+pub Mistake is Shown {
+  fn text(self) -> LogLine {
+    match self {
+      :repeated_node(name) => "two nodes are named {name}"
+      :repeated_link(name) => "two links are named {name}"
+      :repeated_route(at, to) => "there are two routes at {at} to {to}"
+      :unknown_node(name) => "there's no node named {name}"
+      :unknown_link(name) => "there's no link named {name}"
+      :link_to_itself(name) => "the link {name} has the same node at both ends"
+      :route_to_itself(name) => "there's a route at {name} to itself"
+      :link_is_elsewhere(link, at) =>
+        "a route at {at} uses the link {link}, which doesn't end there"
+    }
+  }
+}
+
+pub fn parse(contents: [u8]) -> Topology {
+  file = json.decode_strict<TopologyFile>(contents)
+  var topology = Topology {}
+  for name in file.nodes { topology.add_node(name) }
+  for entry in file.links { topology.add_link(entry) }
+  for entry in file.routes { topology.add_route(entry) }
+  topology
+}
+
+pub fn Topology.node_named(self, name: Str) -> NodeId {
+  @node_ids.get(name) else fail Mistake.unknown_node(name)
+}
+
+pub fn Topology.static_route(self, at: NodeId, destination: NodeId) -> LinkId? {
+  @static_routes.get((at, destination))
+}
+
+fn Topology.add_node(edit self, name: Name) {
+  if @node_ids.has(name) { fail Mistake.repeated_node(name) }
+  @node_ids[name] = @nodes.size
+  @nodes.push(name)
+}
+
+fn Topology.add_link(edit self, entry: LinkEntry) {
+  if @link_ids.has(entry.name) { fail Mistake.repeated_link(entry.name) }
+  a = @node_named(entry.between.0)
+  b = @node_named(entry.between.1)
+  if a == b { fail Mistake.link_to_itself(entry.name) }
+  @link_ids[entry.name] = @links.size
+  @links.push(Link { name: entry.name, a, b, cost: entry.cost })
+}
+
+fn Topology.add_route(edit self, entry: RouteEntry) {
+  at = @node_named(entry.at)
+  destination = @node_named(entry.to)
+  link = @link_ids.get(entry.via) else fail Mistake.unknown_link(entry.via)
+  if at == destination { fail Mistake.route_to_itself(entry.at) }
+  if not @links[link].touches(at) { fail Mistake.link_is_elsewhere(entry.via, entry.at) }
+  if @static_routes.has((at, destination)) { fail Mistake.repeated_route(entry.at, entry.to) }
+  @static_routes[(at, destination)] = link
+}

@@ -1,0 +1,49 @@
+import json
+
+const ab = `{"name": "ab", "between": ["a", "b"]}`
+const bc = `{"name": "bc", "between": ["b", "c"], "cost": 5}`
+
+fn with_links(links: Str, routes: Str = "") -> Topology {
+  parse(`{"nodes": ["a", "b", "c"], "links": [` + links + `], "routes": [` + routes + "]}")
+}
+
+fn with_routes(routes: Str) -> Topology { with_links("{ab}, {bc}", routes) }
+
+test "nodes, links and routes are numbered in the file's order" {
+  topology = with_routes(`{"at": "b", "to": "a", "via": "bc"}`)
+  expect topology.nodes == ["a", "b", "c"]
+  expect topology.node_named("c") == 2
+  expect topology.links
+    == [Link { name: "ab", a: 0, b: 1, cost: 1 }, Link { name: "bc", a: 1, b: 2, cost: 5 }]
+  expect topology.static_route(1, 0) == 1
+  expect topology.static_route(0, 1) is none
+}
+
+test "a name is one word that can't be taken for an option or a comment" {
+  expect ["db-1.example", "10.0.0.1", "::1", "zürich"].all(name => is_name(name))
+  name = each("", "-rf", "#1", "a b", "a,b", "a\nb", "a\u{1b}b")
+  expect parse(`{"links": [], "nodes": [` + json.quote(name) + "]}") fails json.Error { .. }
+}
+
+test "a mistake in the nodes or links is refused" {
+  expect parse(`{"nodes": ["a", "a"], "links": []}`) fails Mistake.repeated_node("a")
+  expect with_links("{ab}, {ab}") fails Mistake.repeated_link("ab")
+  expect with_links(`{"name": "x", "between": ["a", "z"]}`) fails Mistake.unknown_node("z")
+  expect with_links(`{"name": "x", "between": ["a", "a"]}`) fails Mistake.link_to_itself("x")
+  expect with_links(`{"name": "x", "between": ["a", "b", "c"]}`) fails json.Error { .. }
+  expect with_links(bc.replace("5", each("0", "-1", "4294967296"))) fails json.Error { .. }
+  expect with_links(bc.replace("cost", "costs")) fails json.Error { .. }
+}
+
+test "a mistake in a route is refused" {
+  route = `{"at": "a", "to": "c", "via": "ab"}`
+  expect with_routes("{route}, {route}") fails Mistake.repeated_route("a", "c")
+  expect with_routes(`{"at": "z", "to": "c", "via": "ab"}`) fails Mistake.unknown_node("z")
+  expect with_routes(`{"at": "a", "to": "z", "via": "ab"}`) fails Mistake.unknown_node("z")
+  expect with_routes(`{"at": "a", "to": "c", "via": "z"}`) fails Mistake.unknown_link("z")
+  expect with_routes(`{"at": "a", "to": "a", "via": "ab"}`) fails Mistake.route_to_itself("a")
+  expect with_routes(`{"at": "a", "to": "c", "via": "bc"}`) fails Mistake.link_is_elsewhere(
+    "bc",
+    "a",
+  )
+}
