@@ -26,6 +26,8 @@ pub data Link { name: Text, a: NodeId, b: NodeId, cost: Cost }
 pub fn Link.touches(self, node: NodeId) -> Bool { node == @a or node == @b }
 
 pub fn Link.other_end(self, node: NodeId) -> NodeId {
+  proved require @touches(node)
+
   if node == @a { @b } else { @a }
 }
 
@@ -36,6 +38,8 @@ pub type Topology {
   link_ids: Map<Text, LinkId> = Map(),
   static_routes: Map<(NodeId, NodeId), LinkId> = Map(),  // The key is (at, destination).
 }
+  claim every _, id in @link_ids { id < @links.size }
+  claim every key, id in @static_routes { id < @links.size and @links[id].touches(key.0) }
 
 // The file's own shape, which refers to nodes and links by name.
 data TopologyFile { nodes: List<Name>, links: List<LinkEntry>, routes: List<RouteEntry> = [] }
@@ -84,6 +88,8 @@ pub fn Topology.node_named(self, name: Str) -> NodeId {
 }
 
 pub fn Topology.static_route(self, at: NodeId, destination: NodeId) -> LinkId? {
+  claim if result is some(id) { id < @links.size and @links[id].touches(at) }
+
   @static_routes.get((at, destination))
 }
 

@@ -1,0 +1,34 @@
+// Builds small networks for the tests.
+import json
+import ./topology { Topology }
+
+// The JSON for a network whose nodes have one-letter names. Each link is named for its two ends, as
+// in "ab", and has a cost. Each route is (at, to, via).
+pub fn network_json(nodes: Str, links: [(Text, Int)], routes: [(Text, Text, Text)] = []) -> Text {
+  link_entries = links.map(((name, cost)) => {
+    `{"name": "`
+      + name
+      + `", "between": ["`
+      + name[0..1]
+      + `", "`
+      + name[1..2]
+      + `"], "cost": `
+      + "{cost}}"
+  })
+
+  route_entries = routes.map(((at, to, via)) => {
+    `{"at": "` + at + `", "to": "` + to + `", "via": "` + via + `"}`
+  })
+
+  `{"nodes": `
+    + json.encode(nodes.char_list().map(c => "{c}"))
+    + `, "links": [`
+    + link_entries.join(", ")
+    + `], "routes": [`
+    + route_entries.join(", ")
+    + "]}"
+}
+
+pub fn network(nodes: Str, links: [(Text, Int)], routes: [(Text, Text, Text)] = []) -> Topology {
+  topology.parse(network_json(nodes, links, routes))
+}
