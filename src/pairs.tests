@@ -1,0 +1,26 @@
+import ./helpers { network }
+
+fn parse_text(text: Str) -> List<(Int, Int)> {
+  parse(text, network("abc", [])).map(pair => (Int(pair.source), Int(pair.destination)))
+}
+
+test "pairs keep their order and their repeats" {
+  expect parse_text("b c\na b\nb c\na a") == [(1, 2), (0, 1), (1, 2), (0, 0)]
+}
+
+test "blank lines, comments and extra spaces are skipped" {
+  expect parse_text("") == []
+  expect parse_text("# a b\n\n  a \t c  # the long way\r\n") == [(0, 2)]
+}
+
+test "a bad line is refused with its number" {
+  expect parse_text("\n" + each("a", "a b c", "a # b")) fails BadLine {
+    number: 2,
+    problem: :not_two_names,
+  }
+
+  expect parse_text(each("a z", "z a")) fails BadLine {
+    number: 1,
+    problem: :mistake(:unknown_node("z")),
+  }
+}
