@@ -17,6 +17,7 @@ pub type Failure =
   | left_processes
   | no_throughput
   | interrupted
+  | link_never_freed
 
 // A probe may print without end, and only its last line matters.
 const tail_bytes = 4096
@@ -63,6 +64,16 @@ pub fn judge(ending: exec.RunResult, output: Tail, errors: Tail) -> Outcome {
     :failed(cause) => :failed(:not_started(cause))
     :needs_terminal => :failed(:needs_terminal)
     :too_large => panic("a probe's output has no limit")
+  }
+}
+
+// Whether the process is known to be gone. std/children also reports an ending for one that it
+// killed and then gave up waiting for, as when it's stuck in the kernel.
+pub fn is_gone(ending: exec.RunResult) -> Bool {
+  match ending.stop_result {
+    some(:exited(_) | :killed(_) | :gone) => true
+    some(:timed_out) => false
+    none => ending.status is :exited(_) | :killed(_) | :not_runnable | :failed(_)
   }
 }
 

@@ -69,6 +69,16 @@ pub fn Schedule.new(take paths: List<List<LinkId>>, link_count: Size) -> Schedul
   }
 }
 
+// Leaves out a probe that isn't to run.
+pub fn Schedule.skip(edit self, probe: ProbeId) {
+  require probe < @stages.size and @stages[probe] is :waiting
+  claim @paths == old @paths
+  claim @stages[probe] is :done
+  claim every other, stage in @stages { other == probe or stage == (old @stages)[other] }
+
+  @stages[probe] = :done
+}
+
 // Reserves the links of the first waiting probe whose links are all free, and returns that probe.
 pub fn Schedule.start_next(edit self) -> ProbeId? {
   claim @paths == old @paths

@@ -1,0 +1,131 @@
+// Runs the probe processes that the schedule allows, from one loop that owns all the state.
+import children { Children }
+import exec
+import system
+import tasks
+import ./outcome { Outcome, Tail }
+import ./routing { Pair, Route }
+import ./schedule { ProbeId, Schedule }
+import ./topology { LinkId, Topology }
+
+// A process outlives SIGKILL only while it's stuck in the kernel. After this long its links are
+// given up for the rest of the run, so that there's still a report.
+const wait_after_kill = 60s
+
+pub data ProbeProgram {
+  name: Setting,
+  arguments: List<Text>,  // These come before the source and the destination.
+  timeout: Duration,
+  grace: Duration,  // between SIGTERM and SIGKILL
+}
+
+pub data Finding { outcome: Outcome, waited: Duration }
+
+// What's known of a probe that has been started.
+type Attempt { waited: Duration, output: Tail = Tail.empty(), errors: Tail = Tail.empty() }
+
+type Run {
+  program: read ProbeProgram,
+  nodes: [Text],
+  pairs: [Pair],
+  began: MonotonicTime,
+  schedule: Schedule,
+  processes: Children<ProbeId>,
+  attempts: Map<ProbeId, Attempt> = Map(),
+  findings: List<Finding?>,
+}
+
+// Returns a finding for each pair, in order. `routes` has the route of each.
+pub fn run(
+  program: ProbeProgram,
+  network: Topology,
+  pairs: [Pair],
+  routes: [Route],
+) -> List<Finding> {
+  paths = routes.map(route => if route is :path(path) { copy path } else { List<LinkId>() })
+  var state = Run {
+    program,
+    nodes: network.nodes,
+    pairs,
+    began: Clock.monotonic(),
+    schedule: Schedule.new(paths, network.links.size),
+    processes: Children<ProbeId>.new(max_queued_bytes: 0),
+    findings: List<Finding?>.filled(pairs.size, none),
+  }
+
+  for probe, route in routes {
+    if route is :unreachable(dead_end) {
+      state.schedule.skip(probe)
+      state.record(probe, Finding { outcome: :unreachable(dead_end), waited: 0s })
+    }
+  }
+
+  state.run_probes()
+  state.all_findings()
+}
+
+fn Run.run_probes(edit self) {
+  loop {
+    if @schedule.start_next() is some(probe) {
+      @launch(probe)
+
+      // Only `wait` reads output and enforces timeouts, so it gets a turn during a burst of starts.
+      tasks.limit_waits(0s, () => @processes.wait())
+    } else if @processes.is_empty() {
+      return
+    } else {
+      @processes.wait()
+    }
+
+    @handle_events()
+  }
+}
+
+fn Run.launch(edit self, probe: ProbeId) {
+  @attempts[probe] = Attempt { waited: @schedule.time_waited(probe, @elapsed()) }
+  pair = @pairs[probe]
+  words = @program.arguments + [@nodes[pair.source], @nodes[pair.destination]]
+
+  // A tree has ended only when all of its processes have, so a script's helpers can't go on using
+  // the links after they're freed.
+  options = exec.Start { output: :pipe, error: :pipe, group: :tree(@program.grace) }
+  started = exec.start(exec.any_program(@program.name, words), options)
+  stop = exec.StopOptions { grace: @program.grace, after_kill: wait_after_kill }
+  if not @processes.add(probe, started, @program.timeout, stop) { panic("a probe ran twice") }
+}
+
+fn Run.handle_events(edit self) {
+  while @processes.next() is some(event) {
+    match event {
+      :output(probe, chunk) => @attempts[probe].output.add(chunk)
+      :error(probe, chunk) => @attempts[probe].errors.add(chunk)
+      :exited(probe, ending) => @handle_ending(probe, ending)
+      :writable(_) => panic("a probe is sent no input")
+    }
+  }
+}
+
+fn Run.handle_ending(edit self, probe: ProbeId, ending: exec.RunResult) {
+  attempt = @attempts.swap_remove(probe) else panic("a probe ends once, after it was launched")
+  result = outcome.judge(ending, attempt.output, attempt.errors)
+  @record(probe, Finding { outcome: result, waited: attempt.waited })
+  if outcome.is_gone(ending) { @schedule.finish(probe, @elapsed()) }
+}
+
+fn Run.record(edit self, probe: ProbeId, take finding: Finding) {
+  require @findings[probe] is none
+
+  @findings[probe] = finding
+}
+
+fn Run.all_findings(self) -> List<Finding> {
+  now = @elapsed()
+  List.filled_by(@findings.size, probe => {
+    @findings[probe] else Finding {
+      outcome: :failed(:link_never_freed),
+      waited: @schedule.time_waited(probe, now),
+    }
+  })
+}
+
+fn Run.elapsed(self) -> Duration { Clock.monotonic() - @began }

@@ -1,0 +1,68 @@
+import exec { FakeExec, FakeStreams, Script, Scripts }
+import sim
+import ./helpers { network }
+import ./pairs
+
+with Exec, Scripts = FakeExec.new(), Net = FakeStreams.new()
+
+// The nodes a to e are in a line, and z has no link.
+fn probe_line(list: Str, grace: Duration = 2s) -> List<Finding> {
+  line = network("abcdez", [("ab", 1), ("bc", 1), ("cd", 1), ("de", 1)])
+  wanted = pairs.parse(list, line)
+  program = ProbeProgram { name: "probe", arguments: [], timeout: 10s, grace }
+  run(program, line, wanted, routing.find_routes(line, wanted))
+}
+
+// std/children acts in the millisecond after a deadline.
+const timeout_noticed = 10s + 1ms
+
+fn measures(time: Duration) -> Script { Script { steps: [:sleep(time), :stdout("940\n")] } }
+
+fn measured_after(waited: Duration) -> Finding { Finding { outcome: :measured(940.0), waited } }
+
+test "probes that share a link take turns, and the others run at once" {
+  sim.set_max_delay(0ms)
+  Exec.register("probe", measures(3s))
+  expect probe_line("a c\nc b\nc e\na z") == [
+    measured_after(0s),
+    measured_after(3s),
+    measured_after(0s),
+    Finding { outcome: :unreachable(:no_route(0)), waited: 0s },
+  ]
+  expect Exec.calls == [["probe", "a", "c"], ["probe", "c", "e"], ["probe", "c", "b"]]
+}
+
+test "a probe that times out keeps its links until it has exited" {
+  sim.set_max_delay(0ms)
+  ignores_signals = each(false, true)
+  Exec.register_once("probe", Script { ..measures(1h), ignores_signals })
+  Exec.register("probe", measures(3s))
+  expect probe_line("a c\na b") == [
+    Finding { outcome: :timed_out, waited: 0s },
+    measured_after(if ignores_signals { timeout_noticed + 2s } else { timeout_noticed }),
+  ]
+}
+
+test "a probe that can't be killed never gives its links back" {
+  sim.set_max_delay(0ms)
+  Exec.register_once("probe", measures(1h))
+  Exec.register("probe", measures(3s))
+  for _ in 0..5 { Exec.signal.answer_next(:done) }
+  expect probe_line("a c\na b\nc d") == [
+    Finding { outcome: :timed_out, waited: 0s },
+    Finding { outcome: :failed(:link_never_freed), waited: timeout_noticed + 62s },
+    measured_after(0s),
+  ]
+}
+
+test "a probe that fails frees its links" {
+  sim.set_max_delay(0ms)
+  Exec.register_once("probe", Script { runnable: false })
+  Exec.register_once("probe", Script { code: 7, steps: [:sleep(1s), :stderr("refused\n")] })
+  Exec.register("probe", measures(3s))
+  expect probe_line("a b\na b\na b") == [
+    Finding { outcome: :failed(:not_runnable), waited: 0s },
+    Finding { outcome: :failed(:exit_code(7, "refused")), waited: 0s },
+    measured_after(1s),
+  ]
+}
