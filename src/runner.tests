@@ -47,7 +47,7 @@ test "a probe that can't be killed never gives its links back" {
   sim.set_max_delay(0ms)
   Exec.register_once("probe", measures(1h))
   Exec.register("probe", measures(3s))
-  for _ in 0..5 { Exec.signal.answer_next(:done) }
+  for _ in 0..3 { Exec.signal.answer_next(:done) }  // SIGTERM, SIGCONT and SIGKILL do nothing.
   expect probe_line("a c\na b\nc d") == [
     Finding { outcome: :timed_out, waited: 0s },
     Finding { outcome: :failed(:link_never_freed), waited: timeout_noticed + 62s },
