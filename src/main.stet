@@ -1,22 +1,77 @@
-// The command line: reads the engineer's files, and reports.
+// The command line: reads the engineer's files, runs the probes and prints the report.
 import cli
+import exec
 import io
-import ./topology
+import ./pairs
+import ./report
+import ./routing { Pair }
+import ./runner { ProbeProgram }
+import ./topology { Topology }
 
-// Checks a network's topology.
+// Measures throughput between pairs of servers, and never runs two probes on one link at once.
+// Each probe is PROGRAM [ARGUMENT...] SOURCE DESTINATION, and prints Mbit/s as its last line.
 data Options {
-  topology: cli.File,  // the network's nodes, links and routes, as JSON
+  topology: cli.File,      // the network's nodes, links and routes, as JSON
+  pairs: cli.File,         // a source and a destination on each line
+  timeout: Timeout = 60s,  // how long each probe may run
+  grace: Grace = 2s,       // how long a process gets to exit before it's killed
+  program: cli.Setting,
+  arguments: cli.Rest,
 }
 
-Options is cli.Cli { topology as "--topology FILE" }
+type Timeout = Duration where it > 0s, "has to be above zero"
+type Grace = Duration where it >= 0s, "can't be negative"
+
+Options is cli.Cli {
+  topology as "--topology FILE",
+  pairs as "--pairs FILE",
+  program as "PROGRAM",
+  arguments as "ARGUMENT"
+}
+
+const exit_not_all_measured = 1
+const exit_bad_input = 2
+const exit_report_lost = 3
+
+type BadInput { message: LogLine }
+
+fn read_topology(file: cli.File) -> Topology {
+  contents = io.read(file.path()) catch e { fail BadInput { message: "{e}" } }
+  topology.parse(contents) catch e { fail BadInput { message: "{file}: {e}" } }
+}
+
+fn read_pairs(file: cli.File, network: Topology) -> List<Pair> {
+  text = io.read_text(file.path()) catch e { fail BadInput { message: "{e}" } }
+  pairs.parse(text, network) catch e { fail BadInput { message: "{file}: {e}" } }
+}
+
+// A mistyped program is refused once, instead of failing for every pair.
+fn find_program(options: Options) -> ProbeProgram {
+  command = exec.any_program(options.program.setting(), options.arguments.texts())
+  exec.check_exists(command) catch cause {
+    fail BadInput { message: "can't run {options.program.text()}: {cause}" }
+  }
+
+  ProbeProgram { command, timeout: options.timeout, grace: options.grace }
+}
+
+fn probe_and_report(options: Options) -> u8 {
+  network = read_topology(options.topology)
+  wanted = read_pairs(options.pairs, network)
+  program = find_program(options)
+
+  routes = routing.find_routes(network, wanted)
+  findings = runner.run(program, network, wanted, routes)
+
+  // Nothing is printed until now, since a slow reader would hold up the probes' timeouts.
+  io.write_stdout(report.format(network, wanted, routes, findings)) catch e {
+    return io.report(exit_report_lost, "prober: the report is incomplete: {e}")
+  }
+
+  if findings.all(finding => finding.outcome is :measured(_)) { 0 } else { exit_not_all_measured }
+}
 
 fn main() -> u8 {
   options = cli.read<Options>("prober") catch e { return cli.report(e) }
-  contents = io.read(options.topology.path()) catch e { return io.report(2, "prober: {e}") }
-  network = topology.parse(contents) catch e {
-    return io.report(2, "prober: {options.topology}: {e}")
-  }
-
-  Console.print("{network.nodes.size} nodes, {network.links.size} links")
-  0
+  probe_and_report(options) catch e { io.report(exit_bad_input, "prober: {e.message}") }
 }

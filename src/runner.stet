@@ -1,7 +1,6 @@
 // Runs the probe processes that the schedule allows, from one loop that owns all the state.
 import children { Children }
 import exec
-import system
 import tasks
 import ./outcome { Outcome, Tail }
 import ./routing { Pair, Route }
@@ -13,8 +12,7 @@ import ./topology { LinkId, Topology }
 const wait_after_kill = 60s
 
 pub data ProbeProgram {
-  name: Setting,
-  arguments: List<Text>,  // These come before the source and the destination.
+  command: Command,  // Each probe adds its source and its destination.
   timeout: Duration,
   grace: Duration,  // between SIGTERM and SIGKILL
 }
@@ -83,13 +81,13 @@ fn Run.run_probes(edit self) {
 
 fn Run.launch(edit self, probe: ProbeId) {
   @attempts[probe] = Attempt { waited: @schedule.time_waited(probe, @elapsed()) }
-  pair = @pairs[probe]
-  words = @program.arguments + [@nodes[pair.source], @nodes[pair.destination]]
+  source = exec.any_argument(@nodes[@pairs[probe].source])
+  destination = exec.any_argument(@nodes[@pairs[probe].destination])
 
   // A tree has ended only when all of its processes have, so a script's helpers can't go on using
   // the links after they're freed.
   options = exec.Start { output: :pipe, error: :pipe, group: :tree(@program.grace) }
-  started = exec.start(exec.any_program(@program.name, words), options)
+  started = exec.start("{@program.command} {source} {destination}", options)
   stop = exec.StopOptions { grace: @program.grace, after_kill: wait_after_kill }
   if not @processes.add(probe, started, @program.timeout, stop) { panic("a probe ran twice") }
 }

@@ -9,7 +9,7 @@ with Exec, Scripts = FakeExec.new(), Net = FakeStreams.new()
 fn probe_line(list: Str, grace: Duration = 2s) -> List<Finding> {
   line = network("abcdez", [("ab", 1), ("bc", 1), ("cd", 1), ("de", 1)])
   wanted = pairs.parse(list, line)
-  program = ProbeProgram { name: "probe", arguments: [], timeout: 10s, grace }
+  program = ProbeProgram { command: "probe", timeout: 10s, grace }
   run(program, line, wanted, routing.find_routes(line, wanted))
 }
 

@@ -4,12 +4,11 @@ import json { Json }
 // A node's name is passed to the probe program, so it mustn't look like an option. Spaces, commas
 // and # have meanings in the list of pairs and in the report.
 pub type Name = Text
-  where is_name(it), "must be one word with no comma, and can't begin with - or #"
+  where is_name(it), "must be one word with no comma, and can't begin with -, + or #"
 
 fn is_name(text: Str) -> Bool {
   not text.is_empty()
-    and not text.starts_with("-")
-    and not text.starts_with("#")
+    and not ["-", "+", "#"].any(sign => text.starts_with(sign))
     and text.chars.all(c => c != ',' and not c.is_space() and not c.is_unsafe_to_print())
 }
 

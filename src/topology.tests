@@ -21,7 +21,7 @@ test "nodes, links and routes are numbered in the file's order" {
 
 test "a name is one word that can't be taken for an option or a comment" {
   expect ["db-1.example", "10.0.0.1", "::1", "zürich"].all(name => is_name(name))
-  name = each("", "-rf", "#1", "a b", "a,b", "a\nb", "a\u{1b}b")
+  name = each("", "-rf", "+x", "#1", "a b", "a,b", "a\nb", "a\u{1b}b")
   expect parse(`{"links": [], "nodes": [` + json.quote(name) + "]}") fails json.Error { .. }
 }
 

@@ -1,0 +1,70 @@
+// Words the findings for the engineer.
+import unicode
+import ./outcome { Failure, Outcome }
+import ./routing { Pair, Route }
+import ./runner { Finding }
+import ./topology { Topology }
+
+const headings: List<Text> = [
+  "SOURCE", "DESTINATION", "RESULT", "MBIT/S", "WAITED/S", "PATH", "DETAIL",
+]
+
+// A table with a line for each pair, in order. Every cell before the last is one word, for awk.
+pub fn format(network: Topology, pairs: [Pair], routes: [Route], findings: [Finding]) -> Text {
+  require routes.size == pairs.size, findings.size == pairs.size
+
+  rows = List.filled_by(pairs.size, i => row(network, pairs[i], routes[i], findings[i]))
+  unicode.format_table([headings] + rows, [:left, :left, :left, :right, :right])
+}
+
+fn row(network: Topology, pair: Pair, route: Route, finding: Finding) -> List<Text> {
+  var cells: List<Text> = [
+    network.nodes[pair.source],
+    network.nodes[pair.destination],
+    result_word(finding.outcome),
+    if finding.outcome is :measured(throughput) { "{throughput}" } else { "-" },
+    finding.waited.float_seconds().to_fixed(3),
+    path_text(network, route),
+  ]
+
+  if detail(network, finding.outcome) is some(text) { cells.push(text) }
+  cells
+}
+
+table result_word(outcome: Outcome) -> Str {
+  :measured(_)    => "measured"
+  :failed(_)      => "failed"
+  :timed_out      => "timed-out"
+  :unreachable(_) => "unreachable"
+}
+
+fn path_text(network: Topology, route: Route) -> Text {
+  match route {
+    :path(path) if not path.is_empty() => path.map(link => network.links[link].name).join(",")
+    :path(_) | :unreachable(_) => "-"
+  }
+}
+
+fn detail(network: Topology, outcome: Outcome) -> Text? {
+  match outcome {
+    :measured(_) | :timed_out => none
+    :failed(failure) => failure_text(failure)
+    :unreachable(:no_route(node)) => "no route at {network.nodes[node]}"
+    :unreachable(:loops_at(node)) => "the routes loop back to {network.nodes[node]}"
+  }
+}
+
+fn failure_text(failure: Failure) -> Text {
+  match failure {
+    :not_runnable => "didn't start: the file isn't a program"
+    :not_started(cause) => "didn't start: {cause}"
+    :exit_code(code, none) => "exit code {code}"
+    :exit_code(code, some(message)) => "exit code {code}: {message}"
+    :killed(signal) => "killed by signal {signal}"
+    :needs_terminal => "tried to use the terminal"
+    :left_processes => "left processes running"
+    :no_throughput => "its last line isn't a throughput"
+    :interrupted => "interrupted"
+    :link_never_freed => "not run: a probe that wouldn't exit held one of its links"
+  }
+}
