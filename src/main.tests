@@ -1,14 +1,20 @@
 // These tests run the real main on a simulated machine.
 import exec { Script }
 import sim
-import server/scenarios { CommandResult, run_command, start_command, write_file }
+import sockets
+import tasks
+import server/scenarios { CommandResult, HostProcess, run_command, start_command, write_file }
 import ./helpers { network_json }
 
 const files = "--topology net.json --pairs pairs.txt"
 
 // The nodes a to e are in a line, and z has no link.
+fn line_json() -> Text {
+  network_json("abcdez", [("ab", 1), ("bc", 1), ("cd", 1), ("de", 1)])
+}
+
 fn with_line(list: Str, scene: fn()) {
-  line = network_json("abcdez", [("ab", 1), ("bc", 1), ("cd", 1), ("de", 1)])
+  line = line_json()
   scenarios.run(main, autostart: false, files: [("net.json", line), ("pairs.txt", list)], () => {
     scene()
   })
@@ -80,5 +86,101 @@ test "a report that nobody reads is an error" with scenarios {
     process = start_command("{files} probe")
     process.close_output()
     expect process.wait_for_exit(1m) == 3
+  })
+}
+
+type Node = a | b | c | d | e | z
+data Request { from: Node, to: Node, behavior: Behavior }
+type Requests = List<Request> where it.size <= 6
+
+table Behavior    | takes: Duration | result: Str {
+  quick           | 0s              | "measured"
+  slow            | 3s              | "measured"
+  crashes         | 1s              | "failed"
+  hangs           | 1h              | "timed-out"
+  ignores_sigterm | 1h              | "timed-out"
+}
+
+// A probe only knows its pair, so a pair that's listed twice behaves the same way each time.
+fn behavior_of(requests: [Request], from: Str, to: Str) -> Behavior {
+  request = requests.first_where(each => each.from.name == from and each.to.name == to)
+  request?.behavior else panic("nobody asked for this probe")
+}
+
+// The main function of a simulated probe process.
+fn play_probe(requests: [Request]) -> u8 {
+  [from, to] = Env.args() else panic("a probe gets a source and a destination")
+  behavior = behavior_of(requests, from, to)
+  if behavior is :ignores_sigterm {
+    _ = sockets.ignore_signals([:term], () => tasks.sleep(behavior.takes))
+  } else {
+    _ = tasks.sleep(behavior.takes)
+  }
+
+  Console.print("940.5")
+  if behavior is :crashes { 1 } else { 0 }
+}
+
+fn with_probes(requests: [Request], scene: fn()) {
+  line = line_json()
+  list = requests.map(request => "{request.from.name} {request.to.name}").join("\n")
+  scenarios.run(
+    main,
+    autostart: false,
+    files: [("net.json", line), ("pairs.txt", list)],
+    other_programs: _ => play_probe(requests),
+    scene,
+  )
+}
+
+// The most probes that are running on any one link. This asks the simulated machine, and not the
+// schedule. Process 0 is the prober, and `started` more have followed it.
+fn most_on_one_link(started: Size) -> Int {
+  processes = List.filled_by(started, i => HostProcess { n: i + 1 })
+  running = processes.filter(process => process.exit_code() is none).map(process => process.words())
+
+  // On a line, a probe crosses just the links between its two nodes.
+  counts = [("a", "b"), ("b", "c"), ("c", "d"), ("d", "e")].map(((left, right)) => {
+    running.count(words => {
+      (words[1] <= left and right <= words[2]) or (words[2] <= left and right <= words[1])
+    })
+  })
+
+  counts.max() else panic("the line has links")
+}
+
+// The source, the destination and the result on each line of a report.
+fn results_in(report: Str) -> List<Text> {
+  report.lines()[1..].map(line => line.words().list()[..3].join(" "))
+}
+
+fn expected_result(requests: [Request], request: Request) -> Text {
+  (from, to) = (request.from.name, request.to.name)
+  is_cut_off = from != to and (from == "z" or to == "z")
+  "{from} {to} {if is_cut_off { "unreachable" } else { behavior_of(requests, from, to).result }}"
+}
+
+test "the check for shared links counts the processes that overlap" with scenarios {
+  with_probes([Request { from: :a, to: :c, behavior: :slow }], () => {
+    _ = start_command("{files} probe")
+    scenarios.wait(1s)
+    expect most_on_one_link(1) == 1
+    _ = start_command("a c", program: "probe")
+    expect most_on_one_link(2) == 2
+    scenarios.wait(5s)
+    expect most_on_one_link(2) == 0
+  })
+}
+
+test "no two processes ever share a link, and each pair gets its result" (requests: Requests)
+    with scenarios {
+  with_probes(requests, () => {
+    result = always(
+      () => most_on_one_link(Exec.calls.size) <= 1,
+      () => { run_command("{files} --timeout 10s probe") },
+    )
+
+    expect results_in(result.stdout) == requests.map(request => expected_result(requests, request))
+    expect most_on_one_link(Exec.calls.size) == 0
   })
 }
