@@ -2,6 +2,7 @@
 import cli
 import exec
 import io
+import sockets
 import ./pairs
 import ./report
 import ./routing { Pair }
@@ -61,13 +62,16 @@ fn probe_and_report(options: Options) -> u8 {
   program = find_program(options)
 
   routes = routing.find_routes(network, wanted)
-  findings = runner.run(program, network, wanted, routes)
+  (findings, received) = sockets.until_signal([:int, :term, :hup], forever, () => {
+    runner.run(program, network, wanted, routes)
+  })
 
   // Nothing is printed until now, since a slow reader would hold up the probes' timeouts.
   io.write_stdout(report.format(network, wanted, routes, findings)) catch e {
     return io.report(exit_report_lost, "prober: the report is incomplete: {e}")
   }
 
+  if received is some(signal) { Signals.exit_with_signal(signal) }
   if findings.all(finding => finding.outcome is :measured(_)) { 0 } else { exit_not_all_measured }
 }
 

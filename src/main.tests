@@ -3,6 +3,7 @@ import exec { Script }
 import sim
 import sockets
 import tasks
+import unix
 import server/scenarios { CommandResult, HostProcess, run_command, start_command, write_file }
 import ./helpers { network_json }
 
@@ -77,6 +78,28 @@ test "bad input is refused before any probe runs" with scenarios {
     write_file("net.json", `{"nodes": ["a", "a"], "links": []}`)
     expect run_command("{files} probe") == refusal("net.json: two nodes are named a")
     expect not Exec.calls.any(words => words[0] == "probe")
+  })
+}
+
+test "a signal stops the probes, and every pair is still reported" with scenarios {
+  with_line("c d\na c\nb a\na z", () => {
+    sim.set_max_delay(0ms)
+    Exec.register("probe", Script { ..measures(1h), ignores_signals: true })
+    Exec.register("probe", measures(1s), ["c", "d"])
+    process = start_command("{files} probe")
+    scenarios.wait(5s)
+    signal: unix.SignalKind = each(:int, :term, :hup)
+    process.signal(signal)
+    expect process.wait_for_exit(3s) == Int(signal.exit_code())
+    expect process.stdout() == """
+      SOURCE  DESTINATION  RESULT       MBIT/S  WAITED/S  PATH   DETAIL
+      c       d            measured      940.5     0.000  cd
+      a       c            failed            -     0.000  ab,bc  interrupted
+      b       a            failed            -     7.001  ab     interrupted
+      a       z            unreachable       -     0.000  -      no route at a
+
+      """
+    expect Exec.calls.size == 2
   })
 }
 

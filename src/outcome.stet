@@ -59,7 +59,7 @@ pub fn judge(ending: exec.RunResult, output: Tail, errors: Tail) -> Outcome {
     :exited(code) => :failed(:exit_code(code, errors.last_line()))
     :killed(signal) => :failed(:killed(signal))
     :timed_out => :timed_out
-    :canceled => :failed(:interrupted)
+    :canceled | :failed(:canceled) => :failed(:interrupted)
     :not_runnable => :failed(:not_runnable)
     :failed(cause) => :failed(:not_started(cause))
     :needs_terminal => :failed(:needs_terminal)

@@ -2,7 +2,7 @@
 import children { Children }
 import exec
 import tasks
-import ./outcome { Outcome, Tail }
+import ./outcome { Failure, Outcome, Tail }
 import ./routing { Pair, Route }
 import ./schedule { ProbeId, Schedule }
 import ./topology { LinkId, Topology }
@@ -33,7 +33,8 @@ type Run {
   findings: List<Finding?>,
 }
 
-// Returns a finding for each pair, in order. `routes` has the route of each.
+// Returns a finding for each pair, in order. `routes` has the route of each. If the task is
+// canceled, it stops the running probes, and still returns every finding.
 pub fn run(
   program: ProbeProgram,
   network: Topology,
@@ -59,11 +60,13 @@ pub fn run(
   }
 
   state.run_probes()
-  state.all_findings()
+  if not tasks.is_canceled() { return state.all_findings(not_run: :link_never_freed) }
+  tasks.uncanceled(forever, () => state.stop_probes())
+  state.all_findings(not_run: :interrupted)
 }
 
 fn Run.run_probes(edit self) {
-  loop {
+  while not tasks.is_canceled() {
     if @schedule.start_next() is some(probe) {
       @launch(probe)
 
@@ -75,6 +78,15 @@ fn Run.run_probes(edit self) {
       @processes.wait()
     }
 
+    @handle_events()
+  }
+}
+
+// Children.stop_all would drop the results of the probes that have just finished.
+fn Run.stop_probes(edit self) {
+  for probe in @attempts.keys() { @processes.stop(probe) }
+  while not @processes.is_empty() {
+    @processes.wait()
     @handle_events()
   }
 }
@@ -116,13 +128,11 @@ fn Run.record(edit self, probe: ProbeId, take finding: Finding) {
   @findings[probe] = finding
 }
 
-fn Run.all_findings(self) -> List<Finding> {
+fn Run.all_findings(self, not_run: Failure) -> List<Finding> {
   now = @elapsed()
   List.filled_by(@findings.size, probe => {
-    @findings[probe] else Finding {
-      outcome: :failed(:link_never_freed),
-      waited: @schedule.time_waited(probe, now),
-    }
+    @findings[probe]
+      else Finding { outcome: :failed(not_run), waited: @schedule.time_waited(probe, now) }
   })
 }
 

@@ -68,3 +68,16 @@ test "$code" = 1
 
 # The probe behind the one that hung has waited for the timeout and the grace period.
 awk '$1 == "hangs" && $5 < 6 { print "waited only " $5; exit 1 }' report
+
+# SIGTERM stops the running probe and its helper, and both pairs are still reported.
+rm hangs.pid
+printf 'hub hangs\nhangs good\n' > pairs.txt
+"$PROGRAM" --topology net.json --pairs pairs.txt --grace 1s ./probe > report &
+prober=$!
+for _ in $(seq 300); do [ -s hangs.pid ] || sleep 0.1; done
+kill -TERM $prober
+code=0
+wait $prober || code=$?
+test "$code" = 143
+test "$(grep -c ' failed .* interrupted$' report)" = 2
+test ! -e "/proc/$(cat hangs.pid)"
