@@ -3,6 +3,7 @@ import cli
 import exec
 import io
 import sockets
+import tasks
 import ./pairs
 import ./report
 import ./routing { Pair }
@@ -34,6 +35,9 @@ const exit_not_all_measured = 1
 const exit_bad_input = 2
 const exit_report_lost = 3
 
+// After a signal, how long a slow reader of the report can keep the program from ending.
+const time_to_report = 30s
+
 type BadInput { message: LogLine }
 
 fn read_topology(file: cli.File) -> Topology {
@@ -56,26 +60,34 @@ fn find_program(options: Options) -> ProbeProgram {
   ProbeProgram { command, timeout: options.timeout, grace: options.grace }
 }
 
-fn probe_and_report(options: Options) -> u8 {
+fn probe_and_report(program: ProbeProgram, network: Topology, wanted: [Pair]) -> u8 {
+  routes = routing.find_routes(network, wanted)
+  findings = runner.run(program, network, wanted, routes)
+
+  // Nothing is printed until now, since a slow reader would hold up the probes' timeouts.
+  text = report.format(network, wanted, routes, findings)
+  tasks.uncanceled(forever, () => io.write_stdout(text)) catch e {
+    return io.report(exit_report_lost, "prober: the report is incomplete: {e}")
+  }
+
+  if findings.all(finding => finding.outcome is :measured(_)) { 0 } else { exit_not_all_measured }
+}
+
+fn run(options: Options) -> u8 {
   network = read_topology(options.topology)
   wanted = read_pairs(options.pairs, network)
   program = find_program(options)
 
-  routes = routing.find_routes(network, wanted)
-  (findings, received) = sockets.until_signal([:int, :term, :hup], forever, () => {
-    runner.run(program, network, wanted, routes)
+  time_to_stop = program.grace + runner.wait_after_kill + time_to_report
+  (exit_code, received) = sockets.until_signal([:int, :term, :hup], time_to_stop, () => {
+    probe_and_report(program, network, wanted)
   })
 
-  // Nothing is printed until now, since a slow reader would hold up the probes' timeouts.
-  io.write_stdout(report.format(network, wanted, routes, findings)) catch e {
-    return io.report(exit_report_lost, "prober: the report is incomplete: {e}")
-  }
-
   if received is some(signal) { Signals.exit_with_signal(signal) }
-  if findings.all(finding => finding.outcome is :measured(_)) { 0 } else { exit_not_all_measured }
+  exit_code
 }
 
 fn main() -> u8 {
   options = cli.read<Options>("prober") catch e { return cli.report(e) }
-  probe_and_report(options) catch e { io.report(exit_bad_input, "prober: {e.message}") }
+  run(options) catch e { io.report(exit_bad_input, "prober: {e.message}") }
 }

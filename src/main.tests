@@ -207,3 +207,41 @@ test "no two processes ever share a link, and each pair gets its result" (reques
     expect most_on_one_link(Exec.calls.size) == 0
   })
 }
+
+const crowd: List<Request> = [
+  Request { from: :a, to: :c, behavior: :ignores_sigterm },
+  Request { from: :c, to: :e, behavior: :crashes },
+  Request { from: :d, to: :b, behavior: :slow },
+  Request { from: :a, to: :z, behavior: :quick },
+  Request { from: :e, to: :d, behavior: :hangs },
+  Request { from: :a, to: :e, behavior: :quick },
+]
+
+test "whatever fails, no two processes share a link, and each pair is reported once"
+    with scenarios {
+  with_probes(crowd, () => {
+    result = always(
+      () => most_on_one_link(Exec.calls.size) <= 1,
+      () => { simulate(() => run_command("{files} --timeout 10s probe")) },
+    )
+
+    // However the prober ended, it left no probe running.
+    expect most_on_one_link(Exec.calls.size) == 0
+    if result.exit_code == 137 { return }  // It was killed, so there can be no report.
+
+    // SIGTERM, or a failure to read the files or to find the program, can end it before it begins.
+    if result.exit_code == 2 or (result.exit_code == 143 and result.stdout == "") {
+      expect Exec.spawn never called
+      expect result.stdout == ""
+      return
+    }
+
+    if Stdout.write_unbuffered.calls.any(call => call.result is some(:failed(_))) {
+      expect result.exit_code == 3 and result.stderr.contains("the report is incomplete")
+      return
+    }
+
+    expect results_in(result.stdout).map(line => line[..3])
+      == ["a c", "c e", "d b", "a z", "e d", "a e"]
+  })
+}

@@ -9,7 +9,7 @@ import ./topology { LinkId, Topology }
 
 // A process outlives SIGKILL only while it's stuck in the kernel. After this long its links are
 // given up for the rest of the run, so that there's still a report.
-const wait_after_kill = 60s
+pub const wait_after_kill = 60s
 
 pub data ProbeProgram {
   command: Command,  // Each probe adds its source and its destination.
