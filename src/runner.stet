@@ -31,6 +31,10 @@ type Run {
   processes: Children<ProbeId>,
   attempts: Map<ProbeId, Attempt> = Map(),
   findings: List<Finding?>,
+  // A probe that has its links, but that the system had no room for. It's tried again after an
+  // exit.
+  postponed: ProbeId? = none,
+  is_system_full: Bool = false,
 }
 
 // Returns a finding for each pair, in order. `routes` has the route of each. If the task is
@@ -67,7 +71,7 @@ pub fn run(
 
 fn Run.run_probes(edit self) {
   while not tasks.is_canceled() {
-    if @schedule.start_next() is some(probe) {
+    if @next_to_launch() is some(probe) {
       @launch(probe)
 
       // Only `wait` reads output and enforces timeouts, so it gets a turn during a burst of starts.
@@ -91,8 +95,12 @@ fn Run.stop_probes(edit self) {
   }
 }
 
+fn Run.next_to_launch(edit self) -> ProbeId? {
+  if @is_system_full { return none }
+  @postponed.take() else @schedule.start_next()
+}
+
 fn Run.launch(edit self, probe: ProbeId) {
-  @attempts[probe] = Attempt { waited: @schedule.time_waited(probe, @elapsed()) }
   source = exec.any_argument(@nodes[@pairs[probe].source])
   destination = exec.any_argument(@nodes[@pairs[probe].destination])
 
@@ -100,6 +108,13 @@ fn Run.launch(edit self, probe: ProbeId) {
   // the links after they're freed.
   options = exec.Start { output: :pipe, error: :pipe, group: :tree(@program.grace) }
   started = exec.start("{@program.command} {source} {destination}", options)
+  if started is :failed(:too_many | :busy) and not @processes.is_empty() {
+    @postponed = probe
+    @is_system_full = true
+    return
+  }
+
+  @attempts[probe] = Attempt { waited: @schedule.time_waited(probe, @elapsed()) }
   stop = exec.StopOptions { grace: @program.grace, after_kill: wait_after_kill }
   if not @processes.add(probe, started, @program.timeout, stop) { panic("a probe ran twice") }
 }
@@ -120,6 +135,7 @@ fn Run.handle_ending(edit self, probe: ProbeId, ending: exec.RunResult) {
   result = outcome.judge(ending, attempt.output, attempt.errors)
   @record(probe, Finding { outcome: result, waited: attempt.waited })
   if outcome.is_gone(ending) { @schedule.finish(probe, @elapsed()) }
+  @is_system_full = false
 }
 
 fn Run.record(edit self, probe: ProbeId, take finding: Finding) {

@@ -66,3 +66,24 @@ test "a probe that fails frees its links" {
     measured_after(1s),
   ]
 }
+
+test "a probe that the system has no room for is started after the next exit" {
+  sim.set_max_delay(0ms)
+  Exec.register("probe", measures(3s))
+  began = Clock.monotonic()
+  fault = "error(Exec.spawn, 2, failed({each("too_many", "busy")}))"
+  findings = simulate(replay: fault, () => probe_line("a b\nb c\nc d"))
+
+  // That isn't time spent waiting for links.
+  expect findings == [measured_after(0s), measured_after(0s), measured_after(0s)]
+  expect Exec.calls.map(words => words[1]) == ["a", "b", "c"]
+  expect Clock.monotonic() - began == 6s
+}
+
+test "a probe fails if the system has no room for it even alone" {
+  sim.set_max_delay(0ms)
+  Exec.register("probe", measures(3s))
+  Exec.spawn.answer_next(:failed(:too_many))
+  expect probe_line("a b\na b")
+    == [Finding { outcome: :failed(:not_started(:too_many)), waited: 0s }, measured_after(0s)]
+}
