@@ -32,11 +32,11 @@ Options is cli.Cli {
 }
 
 const exit_not_all_measured = 1
-const exit_bad_input = 2
+const exit_cant_start = 2
 const exit_report_lost = 3
 
-// After a signal, how long a slow reader of the report can keep the program from ending.
-const time_to_report = 30s
+// After a signal and the probes' grace period, how long there is to finish the report.
+const time_to_report = 60s
 
 type BadInput { message: LogLine }
 
@@ -62,7 +62,9 @@ fn find_program(options: Options) -> ProbeProgram {
 
 fn probe_and_report(program: ProbeProgram, network: Topology, wanted: [Pair]) -> u8 {
   routes = routing.find_routes(network, wanted)
-  findings = runner.run(program, network, wanted, routes)
+  findings = runner.run(program, network, wanted, routes) catch e {
+    return io.report(exit_cant_start, "prober: can't keep track of processes here: {e.cause}")
+  }
 
   // Nothing is printed until now, since a slow reader would hold up the probes' timeouts.
   text = report.format(network, wanted, routes, findings)
@@ -78,7 +80,7 @@ fn run(options: Options) -> u8 {
   wanted = read_pairs(options.pairs, network)
   program = find_program(options)
 
-  time_to_stop = program.grace + runner.wait_after_kill + time_to_report
+  time_to_stop = program.grace + time_to_report
   (exit_code, received) = sockets.until_signal([:int, :term, :hup], time_to_stop, () => {
     probe_and_report(program, network, wanted)
   })
@@ -89,5 +91,5 @@ fn run(options: Options) -> u8 {
 
 fn main() -> u8 {
   options = cli.read<Options>("prober") catch e { return cli.report(e) }
-  run(options) catch e { io.report(exit_bad_input, "prober: {e.message}") }
+  run(options) catch e { io.report(exit_cant_start, "prober: {e.message}") }
 }

@@ -67,16 +67,6 @@ pub fn judge(ending: exec.RunResult, output: Tail, errors: Tail) -> Outcome {
   }
 }
 
-// Whether the process is known to be gone. std/children also reports an ending for one that it
-// killed and then gave up waiting for, as when it's stuck in the kernel.
-pub fn is_gone(ending: exec.RunResult) -> Bool {
-  match ending.stop_result {
-    some(:exited(_) | :killed(_) | :gone) => true
-    some(:timed_out) => false
-    none => ending.status is :exited(_) | :killed(_) | :not_runnable | :failed(_)
-  }
-}
-
 fn read_throughput(output: Tail) -> Throughput? {
   line = try output.last_line()
   if line.starts_with("-") { return none }  // This includes -0, which is in range.

@@ -27,7 +27,10 @@ fn row(network: Topology, pair: Pair, route: Route, finding: Finding) -> List<Te
     path_text(network, route),
   ]
 
-  if detail(network, finding.outcome) is some(text) { cells.push(text) }
+  var details = List<Text>()
+  if detail(network, finding.outcome) is some(text) { details.push(text) }
+  if finding.may_be_running { details.push("its process may still be running") }
+  if not details.is_empty() { cells.push(details.join("; ")) }
   cells
 }
 

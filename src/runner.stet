@@ -5,11 +5,16 @@ import tasks
 import ./outcome { Failure, Outcome, Tail }
 import ./routing { Pair, Route }
 import ./schedule { ProbeId, Schedule }
+import ./survivors { Earlier, Survivors }
 import ./topology { LinkId, Topology }
 
-// A process outlives SIGKILL only while it's stuck in the kernel. After this long its links are
-// given up for the rest of the run, so that there's still a report.
-pub const wait_after_kill = 60s
+// How long to wait for a killed process when there's nothing else to do. Then the probes that need
+// its links are given up, so that there's still a report.
+const patience = 60s
+const patience_when_canceled = 1s
+
+// Nothing announces that a survivor has exited, so the loop asks this often while there's one.
+const poll_interval = 50ms
 
 pub data ProbeProgram {
   command: Command,  // Each probe adds its source and its destination.
@@ -17,10 +22,15 @@ pub data ProbeProgram {
   grace: Duration,  // between SIGTERM and SIGKILL
 }
 
-pub data Finding { outcome: Outcome, waited: Duration }
+pub data Finding { outcome: Outcome, waited: Duration, may_be_running: Bool = false }
 
 // What's known of a probe that has been started.
-type Attempt { waited: Duration, output: Tail = Tail.empty(), errors: Tail = Tail.empty() }
+type Attempt {
+  waited: Duration,
+  earlier: Earlier,
+  output: Tail = Tail.empty(),
+  errors: Tail = Tail.empty(),
+}
 
 type Run {
   program: read ProbeProgram,
@@ -29,6 +39,7 @@ type Run {
   began: MonotonicTime,
   schedule: Schedule,
   processes: Children<ProbeId>,
+  survivors: Survivors,
   attempts: Map<ProbeId, Attempt> = Map(),
   findings: List<Finding?>,
   // A probe that has its links, but that the system had no room for. It's tried again after an
@@ -53,6 +64,7 @@ pub fn run(
     began: Clock.monotonic(),
     schedule: Schedule.new(paths, network.links.size),
     processes: Children<ProbeId>.new(max_queued_bytes: 0),
+    survivors: Survivors.watch(),
     findings: List<Finding?>.filled(pairs.size, none),
   }
 
@@ -74,25 +86,25 @@ fn Run.run_probes(edit self) {
     if @next_to_launch() is some(probe) {
       @launch(probe)
 
-      // Only `wait` reads output and enforces timeouts, so it gets a turn during a burst of starts.
-      tasks.limit_waits(0s, () => @processes.wait())
-    } else if @processes.is_empty() {
-      return
+      // Only a wait reads output and enforces timeouts, so there's one even in a burst of starts.
+      @wait_for_events(0s)
+    } else if @expects_an_exit(patience) {
+      @wait_for_events(forever)
     } else {
-      @processes.wait()
+      return
     }
-
-    @handle_events()
   }
 }
 
 // Children.stop_all would drop the results of the probes that have just finished.
 fn Run.stop_probes(edit self) {
   for probe in @attempts.keys() { @processes.stop(probe) }
-  while not @processes.is_empty() {
-    @processes.wait()
-    @handle_events()
-  }
+  while @expects_an_exit(patience_when_canceled) { @wait_for_events(forever) }
+}
+
+fn Run.expects_an_exit(self, limit: Duration) -> Bool {
+  not @processes.is_empty()
+    or (@survivors.latest_ending() is some(ended) and @elapsed() - ended < limit)
 }
 
 fn Run.next_to_launch(edit self) -> ProbeId? {
@@ -114,12 +126,21 @@ fn Run.launch(edit self, probe: ProbeId) {
     return
   }
 
-  @attempts[probe] = Attempt { waited: @schedule.time_waited(probe, @elapsed()) }
-  stop = exec.StopOptions { grace: @program.grace, after_kill: wait_after_kill }
+  @attempts[probe] = Attempt {
+    waited: @schedule.time_waited(probe, @elapsed()),
+    earlier: @survivors.so_far(),
+  }
+
+  stop = exec.StopOptions { grace: @program.grace }
   if not @processes.add(probe, started, @program.timeout, stop) { panic("a probe ran twice") }
 }
 
-fn Run.handle_events(edit self) {
+fn Run.wait_for_events(edit self, limit: Duration) {
+  has_suspects = @survivors.latest_ending() is not none
+  tasks.limit_waits(
+    if has_suspects { min(limit, poll_interval) } else { limit },
+    () => @processes.wait(),
+  )
   while @processes.next() is some(event) {
     match event {
       :output(probe, chunk) => @attempts[probe].output.add(chunk)
@@ -128,14 +149,22 @@ fn Run.handle_events(edit self) {
       :writable(_) => panic("a probe is sent no input")
     }
   }
+
+  for probe in @survivors.take_cleared() { @schedule.finish(probe, @elapsed()) }
 }
 
 fn Run.handle_ending(edit self, probe: ProbeId, ending: exec.RunResult) {
   attempt = @attempts.swap_remove(probe) else panic("a probe ends once, after it was launched")
   result = outcome.judge(ending, attempt.output, attempt.errors)
   @record(probe, Finding { outcome: result, waited: attempt.waited })
-  if outcome.is_gone(ending) { @schedule.finish(probe, @elapsed()) }
   @is_system_full = false
+
+  // It's complete only if all of its processes exited by themselves.
+  if ending.complete {
+    @schedule.finish(probe, @elapsed())
+  } else {
+    @survivors.suspect(probe, attempt.earlier, @elapsed())
+  }
 }
 
 fn Run.record(edit self, probe: ProbeId, take finding: Finding) {
@@ -146,9 +175,9 @@ fn Run.record(edit self, probe: ProbeId, take finding: Finding) {
 
 fn Run.all_findings(self, not_run: Failure) -> List<Finding> {
   now = @elapsed()
-  List.filled_by(@findings.size, probe => {
-    @findings[probe]
-      else Finding { outcome: :failed(not_run), waited: @schedule.time_waited(probe, now) }
+  List.filled_by(@findings.size, probe => match @findings[probe] {
+    some(finding) => Finding { ..finding, may_be_running: @survivors.is_suspect(probe) }
+    none => Finding { outcome: :failed(not_run), waited: @schedule.time_waited(probe, now) }
   })
 }
 

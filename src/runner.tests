@@ -43,16 +43,56 @@ test "a probe that times out keeps its links until it has exited" {
   ]
 }
 
-test "a probe that can't be killed never gives its links back" {
+// Runs the probes while a process that SIGKILL didn't end is there, from 9s until `until`.
+fn probe_with_survivor(list: Str, until: Duration) -> List<Finding> {
+  (findings, _) = tasks.all(
+    () => probe_line(list),
+    () => {
+      _ = tasks.sleep(9s)
+      Exec.orphans = [exec.Orphan { pid: 77, is_running: true }]
+      _ = tasks.sleep(until - 9s)
+      Exec.orphans = []
+    },
+  )
+
+  findings
+}
+
+test "a probe that outlives SIGKILL keeps its links until it's gone" {
   sim.set_max_delay(0ms)
   Exec.register_once("probe", measures(1h))
   Exec.register("probe", measures(3s))
-  for _ in 0..3 { Exec.signal.answer_next(:done) }  // SIGTERM, SIGCONT and SIGKILL do nothing.
-  expect probe_line("a c\na b\nc d") == [
-    Finding { outcome: :timed_out, waited: 0s },
-    Finding { outcome: :failed(:link_never_freed), waited: timeout_noticed + 62s },
+  expect probe_with_survivor("a c\na b", until: 30s)
+    == [Finding { outcome: :timed_out, waited: 0s }, measured_after(timeout_noticed + 20s)]
+}
+
+test "a probe that never exits never gives its links back, and holds up no others" {
+  sim.set_max_delay(0ms)
+  Exec.register("probe", measures(3s))
+  Exec.register("probe", measures(1h), ["a", "c"])
+  expect probe_with_survivor("a c\na b\nc d", until: 1h) == [
+    Finding { outcome: :timed_out, waited: 0s, may_be_running: true },
+    Finding { outcome: :failed(:link_never_freed), waited: timeout_noticed + 60s },
     measured_after(0s),
   ]
+}
+
+test "a survivor isn't blamed on a probe that started after it was found" {
+  sim.set_max_delay(0ms)
+  Exec.register("probe", measures(6s))
+  Exec.register("probe", measures(1h), ["a", "b"])
+  Exec.register("probe", measures(1h), ["c", "e"])
+  findings = probe_with_survivor("a b\nc d\nc d\nc e\nc d", until: 1h)
+  expect findings.map(finding => finding.may_be_running) == [true, false, false, false, false]
+  expect findings[3].outcome is :timed_out and findings[4].outcome is :measured(_)
+}
+
+test "links stay reserved while the system can't say what's running" {
+  sim.set_max_delay(0ms)
+  Exec.register_once("probe", measures(1h))
+  Exec.register("probe", measures(3s))
+  Exec.adopted.answer_next(:failed(:busy))
+  expect probe_line("a c\na b")[1] == measured_after(timeout_noticed + poll_interval)
 }
 
 test "a probe that fails frees its links" {
