@@ -61,7 +61,10 @@ fn follow(links: [Link], next_links: [LinkId?], pair: Pair) -> Route {
   while at != pair.destination {
     invariant leads_to(links, pair.source, path, at)
     invariant visited.has(at)
-    invariant every id in path { visited.has(links[id].a) and visited.has(links[id].b) }
+    invariant every id in path {
+      id < links.size and visited.has(links[id].a) and visited.has(links[id].b)
+    }
+
     invariant has_no_repeats(path)
 
     id = next_links[at] else return :unreachable(:no_route(at))
@@ -75,7 +78,9 @@ fn follow(links: [Link], next_links: [LinkId?], pair: Pair) -> Route {
 }
 
 pub spec fn is_path(links: [Link], pair: Pair, path: [LinkId]) -> Bool {
-  leads_to(links, pair.source, path, pair.destination) and has_no_repeats(path)
+  (every id in path { id < links.size })
+    and leads_to(links, pair.source, path, pair.destination)
+    and has_no_repeats(path)
 }
 
 // Whether the links of `path` join up, end to end, from `start` to `end`.

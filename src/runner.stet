@@ -47,6 +47,7 @@ type Run {
   postponed: ProbeId? = none,
   is_system_full: Bool = false,
 }
+  claim @findings.size == @pairs.size
 
 // Returns a finding for each pair, in order. `routes` has the route of each. If the task is
 // canceled, it stops the running probes, and still returns every finding.
@@ -56,6 +57,13 @@ pub fn run(
   pairs: [Pair],
   routes: [Route],
 ) -> List<Finding> {
+  proved require routes.size == pairs.size
+  proved require every i, route in routes {
+    if route is :path(path) { routing.is_path(network.links, pairs[i], path) }
+  }
+
+  claim if succeeds { result.size == pairs.size }
+
   paths = routes.map(route => if route is :path(path) { copy path } else { List<LinkId>() })
   var state = Run {
     program,
@@ -154,6 +162,9 @@ fn Run.wait_for_events(edit self, limit: Duration) {
 }
 
 fn Run.handle_ending(edit self, probe: ProbeId, ending: exec.RunResult) {
+  // A timeout frees no link by itself. Only `take_cleared` can say that the processes are gone.
+  claim if not ending.complete { @schedule.stages == (old @schedule).stages }
+
   attempt = @attempts.swap_remove(probe) else panic("a probe ends once, after it was launched")
   result = outcome.judge(ending, attempt.output, attempt.errors)
   @record(probe, Finding { outcome: result, waited: attempt.waited })
