@@ -19,3 +19,23 @@
    unreachable.
 5. No probe is left waiting for links while all of its links are free.
 6. I'm never given a throughput from a probe that didn't finish properly.
+
+## Other rules
+- A node's or a link's name is one word with no comma, and doesn't begin with `-`, `+` or `#`.
+- A mistake in either file, or a probe program that can't be found, is refused before any probe runs.
+- A pair that's listed twice is two probes. A node can be paired with itself, which takes no link.
+- A destination is unreachable if static routes send its traffic in a circle.
+- Only the last 4 KB of a probe's output are kept, and its last line has to begin within them.
+  Trailing blank lines are ignored. A nonzero exit is reported with the last line of its errors.
+- Processes that a probe leaves behind get the grace period to exit, while it keeps its links. If
+  they have to be killed, the probe has failed.
+- A probe can't use the terminal, so one that asks for a password fails.
+- If a process outlives SIGKILL, the run waits for it until a minute after the kill, or for as long
+  as other probes are running. Then the probes that need its links are reported as failed, and its
+  own line says that it may still be running. The system doesn't say which probe such a process came
+  from, so it also holds the links of any other that was running then and had to be killed.
+- If the system has no room for another process, the probe starts after the next exit. That isn't
+  counted as waiting for links. It fails only if no other probe is running.
+- After a signal, the probes that hadn't ended are reported as failed, with "interrupted", and the
+  program ends by that signal. A second Ctrl-C ends it at once, with no report.
+- Links are reserved within one run. Two runs at once don't know of each other.
