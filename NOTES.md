@@ -34,6 +34,7 @@
   as other probes are running. Then the probes that need its links are reported as failed, and its
   own line says that it may still be running. The system doesn't say which probe such a process came
   from, so it also holds the links of any other that was running then and had to be killed.
+- A child that the prober already has when it starts, as after `server & exec prober`, holds no link.
 - If the system has no room for another process, the probe starts after the next exit. That isn't
   counted as waiting for links. It fails only if no other probe is running.
 - After a signal, the probes that hadn't ended are reported as failed, with "interrupted", and the

@@ -87,11 +87,21 @@ test "a survivor isn't blamed on a probe that started after it was found" {
   expect findings[3].outcome is :timed_out and findings[4].outcome is :measured(_)
 }
 
+test "a process that was there before the run isn't blamed on a probe" {
+  sim.set_max_delay(0ms)
+  Exec.orphans = [exec.Orphan { pid: 77, is_running: true }]
+  Exec.register_once("probe", measures(1h))
+  Exec.register("probe", measures(3s))
+  expect probe_line("a c\na b")
+    == [Finding { outcome: :timed_out, waited: 0s }, measured_after(timeout_noticed)]
+}
+
 test "links stay reserved while the system can't say what's running" {
   sim.set_max_delay(0ms)
   Exec.register_once("probe", measures(1h))
   Exec.register("probe", measures(3s))
-  Exec.adopted.answer_next(:failed(:busy))
+  Exec.adopted.answer_next(:failed(:busy))  // as the run begins
+  Exec.adopted.answer_next(:failed(:busy))  // after the timeout
   expect probe_line("a c\na b")[1] == measured_after(timeout_noticed + poll_interval)
 }
 

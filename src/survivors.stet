@@ -19,7 +19,10 @@ pub type CantWatch { pub cause: system.FsError }
 // Call this before any probe is started.
 pub fn Survivors.watch() -> Survivors {
   if Exec.adopt_orphans() is :failed(cause) { fail CantWatch { cause } }
-  Survivors {}
+
+  // A shell that runs `server & exec prober` leaves this program children that are no probe's. If
+  // the system can't list them, they count against the suspects, which is the safe mistake.
+  Survivors { last_seen: if Exec.adopted() is :ok(pids) { pids } else { [] } }
 }
 
 pub fn Survivors.so_far(self) -> Earlier { Earlier { pids: @last_seen } }

@@ -1,0 +1,25 @@
+#!/bin/sh
+# Real processes that become the prober's children by an unusual route.
+set -e
+
+echo '{"nodes": ["a", "b"], "links": [{"name": "ab", "between": ["a", "b"]}]}' > net.json
+printf 'a b\nb a\n' > pairs.txt
+
+# Compares the report's lines, apart from their waiting times.
+expect_report() {
+  printf '%s\n' "$@" > expected
+  awk 'NR > 1 { $5 = ""; print }' report | tr -s ' ' | diff expected -
+}
+
+# A background job of the shell that the prober replaces isn't blamed on a probe that times out.
+cat > hangs <<'END'
+#!/bin/sh
+if [ "$1" = a ]; then sleep 60; fi
+echo 940
+END
+chmod +x hangs
+
+sh -c 'sleep 90 & echo $! > job.pid; exec "$@"' sh \
+  "$PROGRAM" --topology net.json --pairs pairs.txt --timeout 3s ./hangs > report || test $? = 1
+kill "$(cat job.pid)"
+expect_report 'a b timed-out - ab' 'b a measured 940 ab'
