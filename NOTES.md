@@ -33,7 +33,9 @@
 - If a process outlives SIGKILL, the run waits for it until a minute after the kill, or for as long
   as other probes are running. Then the probes that need its links are reported as failed, and its
   own line says that it may still be running. The system doesn't say which probe such a process came
-  from, so it also holds the links of any other that was running then and had to be killed.
+  from, so it also holds the links of any other that was running then and was killed.
+- If something kills the process that watches over a probe, the probe has failed. What it started
+  isn't killed, and keeps its links as a process that outlives SIGKILL does.
 - A child that the prober already has when it starts, as after `server & exec prober`, holds no link.
 - If the system has no room for another process, the probe starts after the next exit. That isn't
   counted as waiting for links. It fails only if no other probe is running.

@@ -163,15 +163,18 @@ fn Run.wait_for_events(edit self, limit: Duration) {
 
 fn Run.handle_ending(edit self, probe: ProbeId, ending: exec.RunResult) {
   // A timeout frees no link by itself. Only `take_cleared` can say that the processes are gone.
-  claim if not ending.complete { @schedule.stages == (old @schedule).stages }
+  claim if not ending.complete or ending.status is :timed_out | :killed(_) {
+    @schedule.stages == (old @schedule).stages
+  }
 
   attempt = @attempts.swap_remove(probe) else panic("a probe ends once, after it was launched")
   result = outcome.judge(ending, attempt.output, attempt.errors)
   @record(probe, Finding { outcome: result, waited: attempt.waited })
   @is_system_full = false
 
-  // It's complete only if all of its processes exited by themselves.
-  if ending.complete {
+  // It's complete if all of its processes exited by themselves. But it may also be if the process
+  // that watches the tree was killed, and then the others are still there.
+  if ending.complete and ending.status is :exited(_) {
     @schedule.finish(probe, @elapsed())
   } else {
     @survivors.suspect(probe, attempt.earlier, @elapsed())

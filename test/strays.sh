@@ -23,3 +23,20 @@ sh -c 'sleep 90 & echo $! > job.pid; exec "$@"' sh \
   "$PROGRAM" --topology net.json --pairs pairs.txt --timeout 3s ./hangs > report || test $? = 1
 kill "$(cat job.pid)"
 expect_report 'a b timed-out - ab' 'b a measured 940 ab'
+
+# If the process that watches a probe's tree is killed, as it may be when memory runs out, the
+# probe's helper lives on. It keeps the link until it exits.
+cat > loses_watcher <<'END'
+#!/bin/sh
+if [ "$1" = a ]; then
+  head -c 2000000 /dev/zero  # This is more than a pipe holds, so the start is over when it ends.
+  sh -c 'sleep 3; touch released' > /dev/null 2>&1 &
+  kill -KILL $PPID
+  wait
+fi
+test -e released && echo 940
+END
+chmod +x loses_watcher
+
+"$PROGRAM" --topology net.json --pairs pairs.txt ./loses_watcher > report || test $? = 1
+expect_report 'a b failed - ab killed by signal 9' 'b a measured 940 ab'
