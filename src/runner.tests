@@ -43,19 +43,25 @@ test "a probe that times out keeps its links until it has exited" {
   ]
 }
 
-// Runs the probes while a process that SIGKILL didn't end is there, from 9s until `until`.
-fn probe_with_survivor(list: Str, until: Duration) -> List<Finding> {
+// Runs the probes while processes that SIGKILL didn't end come and go. Each change is a time, and
+// the processes that are there from then on.
+fn probe_with_survivors(list: Str, changes: [(Duration, List<Int>)]) -> List<Finding> {
+  began = Clock.monotonic()
   (findings, _) = tasks.all(
     () => probe_line(list),
     () => {
-      _ = tasks.sleep(9s)
-      Exec.orphans = [exec.Orphan { pid: 77, is_running: true }]
-      _ = tasks.sleep(until - 9s)
-      Exec.orphans = []
+      for (time, pids) in changes {
+        _ = tasks.sleep(began + time - Clock.monotonic())
+        Exec.orphans = pids.map(pid => exec.Orphan { pid, is_running: true })
+      }
     },
   )
 
   findings
+}
+
+fn probe_with_survivor(list: Str, until: Duration) -> List<Finding> {
+  probe_with_survivors(list, [(9s, [77]), (until, [])])
 }
 
 test "a probe that outlives SIGKILL keeps its links until it's gone" {
@@ -85,6 +91,23 @@ test "a survivor isn't blamed on a probe that started after it was found" {
   findings = probe_with_survivor("a b\nc d\nc d\nc e\nc d", until: 1h)
   expect findings.map(finding => finding.may_be_running) == [true, false, false, false, false]
   expect findings[3].outcome is :timed_out and findings[4].outcome is :measured(_)
+}
+
+test "a probe's own survivor holds its links while an older one is there too" {
+  sim.set_max_delay(0ms)
+  Exec.register("probe", measures(6s))
+  Exec.register("probe", measures(1h), ["a", "b"])
+  Exec.register("probe", measures(1h), ["c", "e"])
+
+  // Process 77 is left by "a b" at 10s. "c e" starts at 12s, and leaves process 88 at 22s.
+  findings = probe_with_survivors("a b\nc d\nc d\nc e\nc d", [
+    (9s, [77]),
+    (21s, each([77, 88], [88, 77])),
+    (40s, [77]),
+  ])
+
+  expect findings.map(finding => finding.may_be_running) == [true, false, false, false, false]
+  expect findings[4] == measured_after(40s + 1ms)
 }
 
 test "a process that was there before the run isn't blamed on a probe" {

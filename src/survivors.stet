@@ -8,16 +8,23 @@ import system
 import ./schedule { ProbeId }
 
 // The survivors that were there before a probe started, and so can't be its own.
-pub type Earlier { pids: List<Int> }
+pub type Earlier { pub readonly pids: List<Int> }
 
-type Suspect { earlier: Earlier, since: Duration }
+pub type Suspect { pub readonly earlier: Earlier, since: Duration }
 
-pub type Survivors { last_seen: List<Int> = [], suspects: Map<ProbeId, Suspect> = Map() }
+pub type Survivors {
+  pub readonly last_seen: List<Int> = [],
+  pub readonly suspects: Map<ProbeId, Suspect> = Map(),
+}
 
 pub type CantWatch { pub cause: system.FsError }
 
 // Call this before any probe is started.
 pub fn Survivors.watch() -> Survivors {
+  claim if succeeds {
+    Exec.adopt_orphans returned :done and result.suspects.is_empty()
+  }
+
   if Exec.adopt_orphans() is :failed(cause) { fail CantWatch { cause } }
 
   // A shell that runs `server & exec prober` leaves this program children that are no probe's. If
@@ -25,10 +32,21 @@ pub fn Survivors.watch() -> Survivors {
   Survivors { last_seen: if Exec.adopted() is :ok(pids) { pids } else { [] } }
 }
 
-pub fn Survivors.so_far(self) -> Earlier { Earlier { pids: @last_seen } }
+pub fn Survivors.so_far(self) -> Earlier {
+  claim result.pids == @last_seen
+
+  Earlier { pids: @last_seen }
+}
 
 // Notes a probe that has ended, but may have left a survivor.
 pub fn Survivors.suspect(edit self, probe: ProbeId, take earlier: Earlier, now: Duration) {
+  claim @suspects.get(probe) is some(suspect) and suspect.earlier == old earlier
+  claim every other: ProbeId {
+    other == probe or @suspects.get(other) == (old @suspects).get(other)
+  }
+
+  claim @last_seen == old @last_seen
+
   @suspects[probe] = Suspect { earlier, since: now }
 }
 
@@ -39,9 +57,30 @@ pub fn Survivors.latest_ending(self) -> Duration? {
   @suspects.map((_, suspect) => suspect.since).max()
 }
 
+// Whether the system's latest list has no process that could be this suspect's.
+spec fn is_known_gone(suspect: Suspect) -> Bool {
+  last Exec.adopted returned :ok(pids) and every pid in pids { suspect.earlier.pids.has(pid) }
+}
+
 // Removes and returns the suspects that are now known to have no process left. The system doesn't
 // say whose a survivor is, so it counts against every suspect that it could belong to.
 pub fn Survivors.take_cleared(edit self) -> List<ProbeId> {
+  claim (old @suspects).is_empty() or Exec.adopted called
+  claim every probe, suspect in old @suspects { result.has(probe) == is_known_gone(suspect) }
+  claim every probe in result { (old @suspects).has(probe) }
+  claim every i in 0..result.size {
+    every j in 0..i { result[i] != result[j] }
+  }
+
+  // The others stay as they were.
+  claim every probe: ProbeId {
+    @suspects.get(probe) == if result.has(probe) { none } else { (old @suspects).get(probe) }
+  }
+
+  // A process only counts as an earlier one once the system has listed it.
+  claim @last_seen == old @last_seen
+    or (last Exec.adopted returned :ok(pids) and @last_seen == pids)
+
   if @suspects.is_empty() { return [] }
   :ok(pids) = Exec.adopted() else return []  // Nothing is known until a later call succeeds.
 
