@@ -51,6 +51,7 @@ pub fn judge(ending: exec.RunResult, output: Tail, errors: Tail) -> Outcome {
   // There's no figure from a probe that didn't finish properly.
   claim if result is :measured(_) { ending.status == :exited(0) and ending.complete }
   claim (result is :timed_out) == (ending.status is :timed_out)
+  claim result is not :unreachable(_) | :failed(:link_never_freed)
 
   match ending.status {
     // What it left behind was killed, perhaps in the middle of the measurement or of a line.

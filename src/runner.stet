@@ -4,7 +4,7 @@ import exec
 import tasks
 import ./outcome { Failure, Outcome, Tail }
 import ./routing { Pair, Route }
-import ./schedule { ProbeId, Schedule }
+import ./schedule { ProbeId, Schedule, Stage }
 import ./survivors { Earlier, Survivors }
 import ./topology { LinkId, Topology }
 
@@ -36,18 +36,83 @@ type Run {
   program: read ProbeProgram,
   nodes: [Text],
   pairs: [Pair],
+  routes: [Route],
   began: MonotonicTime,
   schedule: Schedule,
   processes: Children<ProbeId>,
   survivors: Survivors,
   attempts: Map<ProbeId, Attempt> = Map(),
   findings: List<Finding?>,
-  // A probe that has its links, but that the system had no room for. It's tried again after an
-  // exit.
-  postponed: ProbeId? = none,
-  is_system_full: Bool = false,
+  next_up: ProbeId? = none,      // a probe that has its links, but no process yet
+  is_system_full: Bool = false,  // There was no room for that process, so it waits for an exit.
 }
-  claim @findings.size == @pairs.size
+  claim @routes.size == @pairs.size, @findings.size == @pairs.size
+  claim @schedule.stages.size == @pairs.size
+  claim every probe, _ in @attempts { probe < @pairs.size }
+  claim every probe, _ in @survivors.suspects { probe < @pairs.size }
+  claim if @next_up is some(probe) { probe < @pairs.size }
+
+  // No probe is lost: each is in just one place, and has a finding once it has ended. It holds its
+  // links while it may have a process, and otherwise only while it's next up.
+  claim every probe in 0..@pairs.size {
+    is_accounted_for(
+      @schedule.stages[probe],
+      is_next_up: @next_up == probe,
+      is_launched: @attempts.has(probe),
+      is_suspect: @survivors.suspects.has(probe),
+      has_finding: @findings[probe] is not none,
+    )
+  }
+
+  // A full system is always waiting for some exit.
+  claim if @is_system_full { not @attempts.is_empty() }
+
+  // The links that are reserved are those of the path that's reported.
+  claim every probe, route in @routes {
+    if route is :path(path) { @schedule.paths[probe] == path } else { @findings[probe] is not none }
+  }
+
+  claim every probe, recorded in @findings {
+    if recorded is some(finding) { fits_route(finding.outcome, @routes[probe]) }
+  }
+
+spec fn is_accounted_for(
+  stage: Stage,
+  is_next_up: Bool,
+  is_launched: Bool,
+  is_suspect: Bool,
+  has_finding: Bool,
+) -> Bool {
+  places = (is_next_up, is_launched, is_suspect)
+  match stage {
+    :waiting => places == (false, false, false) and not has_finding
+    :running if has_finding => places == (false, false, true)
+    :running => places == (true, false, false) or places == (false, true, false)
+    :done => places == (false, false, false) and has_finding
+  }
+}
+
+// Whether the outcome is "unreachable" just if the route is, and for the same reason.
+spec fn fits_route(outcome: Outcome, route: Route) -> Bool {
+  match route {
+    :path(_) => outcome is not :unreachable(_)
+    :unreachable(dead_end) => outcome is :unreachable(reason) and reason == dead_end
+  }
+}
+
+spec fn share_a_link(a: Route, b: Route) -> Bool {
+  a is :path(first) and b is :path(second) and any link in first { second.has(link) }
+}
+
+spec fn Run.may_have_process(self, probe: ProbeId) -> Bool {
+  @attempts.has(probe) or @survivors.suspects.has(probe)
+}
+
+// Two probes that have been started, and aren't known to have exited, have no link in common.
+pub proof fn processes_share_no_link(state: Run, a: ProbeId, b: ProbeId) {
+  require a != b, state.may_have_process(a), state.may_have_process(b)
+  claim not share_a_link(state.routes[a], state.routes[b])
+}
 
 // Returns a finding for each pair, in order. `routes` has the route of each. If the task is
 // canceled, it stops the running probes, and still returns every finding.
@@ -62,25 +127,44 @@ pub fn run(
     if route is :path(path) { routing.is_path(network.links, pairs[i], path) }
   }
 
+  claim fails == (Survivors.watch failed _)
   claim if succeeds { result.size == pairs.size }
+  claim if succeeds {
+    every i, finding in result { fits_route(finding.outcome, routes[i]) }
+  }
 
   paths = routes.map(route => if route is :path(path) { copy path } else { List<LinkId>() })
+  spec all_paths = paths
+  var plan = Schedule.new(paths, network.links.size)
+  var findings = List<Finding?>.filled(pairs.size, none)
+  for probe, route in routes {
+    invariant plan.paths == all_paths and findings.size == pairs.size
+    invariant every other in 0..pairs.size {
+      if other < probe and routes[other] is :unreachable(_) {
+        plan.stages[other] is :done
+          and findings[other] is some(finding)
+          and fits_route(finding.outcome, routes[other])
+      } else {
+        plan.stages[other] is :waiting and findings[other] is none
+      }
+    }
+
+    if route is :unreachable(dead_end) {
+      plan.skip(probe)
+      record(edit findings, probe, Finding { outcome: :unreachable(dead_end), waited: 0s })
+    }
+  }
+
   var state = Run {
     program,
     nodes: network.nodes,
     pairs,
+    routes,
     began: Clock.monotonic(),
-    schedule: Schedule.new(paths, network.links.size),
+    schedule: plan,
     processes: Children<ProbeId>.new(max_queued_bytes: 0),
     survivors: Survivors.watch(),
-    findings: List<Finding?>.filled(pairs.size, none),
-  }
-
-  for probe, route in routes {
-    if route is :unreachable(dead_end) {
-      state.schedule.skip(probe)
-      state.record(probe, Finding { outcome: :unreachable(dead_end), waited: 0s })
-    }
+    findings,
   }
 
   state.run_probes()
@@ -116,11 +200,16 @@ fn Run.expects_an_exit(self, limit: Duration) -> Bool {
 }
 
 fn Run.next_to_launch(edit self) -> ProbeId? {
+  claim result is none or result == @next_up
+
   if @is_system_full { return none }
-  @postponed.take() else @schedule.start_next()
+  if @next_up is none { @next_up = @schedule.start_next() }
+  @next_up
 }
 
 fn Run.launch(edit self, probe: ProbeId) {
+  proved require @next_up == probe
+
   source = exec.any_argument(@nodes[@pairs[probe].source])
   destination = exec.any_argument(@nodes[@pairs[probe].destination])
 
@@ -128,8 +217,7 @@ fn Run.launch(edit self, probe: ProbeId) {
   // the links after they're freed.
   options = exec.Start { output: :pipe, error: :pipe, group: :tree(@program.grace) }
   started = exec.start("{@program.command} {source} {destination}", options)
-  if started is :failed(:too_many | :busy) and not @processes.is_empty() {
-    @postponed = probe
+  if started is :failed(:too_many | :busy) and not @attempts.is_empty() {
     @is_system_full = true
     return
   }
@@ -139,6 +227,7 @@ fn Run.launch(edit self, probe: ProbeId) {
     earlier: @survivors.so_far(),
   }
 
+  @next_up = none
   stop = exec.StopOptions { grace: @program.grace }
   if not @processes.add(probe, started, @program.timeout, stop) { panic("a probe ran twice") }
 }
@@ -158,7 +247,20 @@ fn Run.wait_for_events(edit self, limit: Duration) {
     }
   }
 
-  for probe in @survivors.take_cleared() { @schedule.finish(probe, @elapsed()) }
+  @free_cleared()
+}
+
+fn Run.free_cleared(edit self) {
+  now = @elapsed()
+  cleared = @survivors.take_cleared()
+  for count, probe in cleared {
+    invariant @schedule.paths == (old @schedule).paths
+    invariant every other, stage in @schedule.stages {
+      stage == if cleared[..count].has(other) { :done } else { (old @schedule).stages[other] }
+    }
+
+    @schedule.finish(probe, now)
+  }
 }
 
 fn Run.handle_ending(edit self, probe: ProbeId, ending: exec.RunResult) {
@@ -167,24 +269,38 @@ fn Run.handle_ending(edit self, probe: ProbeId, ending: exec.RunResult) {
     @schedule.stages == (old @schedule).stages
   }
 
+  // The probe is judged by its own ending and output, and no other finding changes.
+  claim (old @attempts).get(probe) is some(attempt)
+    and @findings[probe] is some(finding)
+    and identical(finding.outcome, outcome.judge(ending, attempt.output, attempt.errors))
+  claim every other, finding in @findings {
+    other == probe or identical(finding, (old @findings)[other])
+  }
+
+  // Only the survivors from before it was launched are ruled out as its own.
+  claim if @survivors.suspects.get(probe) is some(suspect) {
+    suspect.earlier == (old @attempts)[probe].earlier
+  }
+
+  now = @elapsed()
   attempt = @attempts.swap_remove(probe) else panic("a probe ends once, after it was launched")
   result = outcome.judge(ending, attempt.output, attempt.errors)
-  @record(probe, Finding { outcome: result, waited: attempt.waited })
+  record(edit @findings, probe, Finding { outcome: result, waited: attempt.waited })
   @is_system_full = false
 
   // It's complete if all of its processes exited by themselves. But it may also be if the process
   // that watches the tree was killed, and then the others are still there.
   if ending.complete and ending.status is :exited(_) {
-    @schedule.finish(probe, @elapsed())
+    @schedule.finish(probe, now)
   } else {
-    @survivors.suspect(probe, attempt.earlier, @elapsed())
+    @survivors.suspect(probe, attempt.earlier, now)
   }
 }
 
-fn Run.record(edit self, probe: ProbeId, take finding: Finding) {
-  require @findings[probe] is none
+fn record(edit findings: [Finding?], probe: ProbeId, take finding: Finding) {
+  require findings[probe] is none
 
-  @findings[probe] = finding
+  findings[probe] = finding
 }
 
 fn Run.all_findings(self, not_run: Failure) -> List<Finding> {
