@@ -69,11 +69,18 @@ type Run {
 
   // The links that are reserved are those of the path that's reported.
   claim every probe, route in @routes {
-    if route is :path(path) { @schedule.paths[probe] == path } else { @findings[probe] is not none }
+    if route is :path(path) {
+      @schedule.paths[probe] == path
+    } else {
+      @schedule.stages[probe] is :done
+    }
   }
 
   claim every probe, recorded in @findings {
-    if recorded is some(finding) { fits_route(finding.outcome, @routes[probe]) }
+    if recorded is some(finding) {
+      fits_route(finding.outcome, @routes[probe])
+        and finding.outcome is not :failed(:link_never_freed)
+    }
   }
 
 spec fn is_accounted_for(
@@ -108,6 +115,17 @@ spec fn Run.may_have_process(self, probe: ProbeId) -> Bool {
   @attempts.has(probe) or @survivors.suspects.has(probe)
 }
 
+// Whether each probe that's still to run shares a link with one that may have a process.
+spec fn Run.has_started_all_it_can(self) -> Bool {
+  every probe in 0..@pairs.size {
+    if @findings[probe] is none and not @attempts.has(probe) {
+      any other in 0..@pairs.size {
+        @may_have_process(other) and share_a_link(@routes[probe], @routes[other])
+      }
+    }
+  }
+}
+
 // Two probes that have been started, and aren't known to have exited, have no link in common.
 pub proof fn processes_share_no_link(state: Run, a: ProbeId, b: ProbeId) {
   require a != b, state.may_have_process(a), state.may_have_process(b)
@@ -131,6 +149,15 @@ pub fn run(
   claim if succeeds { result.size == pairs.size }
   claim if succeeds {
     every i, finding in result { fits_route(finding.outcome, routes[i]) }
+  }
+
+  // A probe is only said to be held up by one that wouldn't exit if the report shows such a one.
+  claim if succeeds {
+    every i, finding in result {
+      if finding.outcome is :failed(:link_never_freed) {
+        any j, other in result { other.may_be_running and share_a_link(routes[i], routes[j]) }
+      }
+    }
   }
 
   paths = routes.map(route => if route is :path(path) { copy path } else { List<LinkId>() })
@@ -167,14 +194,33 @@ pub fn run(
     findings,
   }
 
-  state.run_probes()
-  if not tasks.is_canceled() { return state.all_findings(not_run: :link_never_freed) }
-  tasks.uncanceled(forever, () => state.stop_probes())
-  state.all_findings(not_run: :interrupted)
+  not_run = state.run_probes()
+  if not_run is :interrupted { tasks.uncanceled(forever, () => state.stop_probes()) }
+  state.all_findings(not_run)
 }
 
-fn Run.run_probes(edit self) {
-  while not tasks.is_canceled() {
+// Returns why any probes that are left weren't run.
+fn Run.run_probes(edit self) -> Failure {
+  // It never waits while a probe could start, unless the system has just refused a process.
+  claim before Run.wait_for_events(state, limit) {
+    limit == 0s
+      or state.has_started_all_it_can()
+      or last exec.start returned :failed(:too_many | :busy)
+  }
+
+  // Unless it's canceled, it goes on until only suspects are left, and the probes that they block.
+  claim match result {
+    :interrupted => is_interrupted returned true
+    :link_never_freed => @attempts.is_empty() and @has_started_all_it_can()
+    else => false
+  }
+
+  claim @routes == old @routes
+  proved require not @is_system_full
+
+  while not is_interrupted() {
+    invariant if @is_system_full { last exec.start returned :failed(:too_many | :busy) }
+
     if @next_to_launch() is some(probe) {
       @launch(probe)
 
@@ -183,24 +229,37 @@ fn Run.run_probes(edit self) {
     } else if @expects_an_exit(patience) {
       @wait_for_events(forever)
     } else {
-      return
+      return :link_never_freed
     }
   }
+
+  :interrupted
 }
+
+// A claim can ask about this function's calls, but not about those of `tasks`.
+fn is_interrupted() -> Bool { tasks.is_canceled() }
 
 // Children.stop_all would drop the results of the probes that have just finished.
 fn Run.stop_probes(edit self) {
+  claim @attempts.is_empty()
+
   for probe in @attempts.keys() { @processes.stop(probe) }
   while @expects_an_exit(patience_when_canceled) { @wait_for_events(forever) }
 }
 
 fn Run.expects_an_exit(self, limit: Duration) -> Bool {
-  not @processes.is_empty()
+  not @attempts.is_empty()
     or (@survivors.latest_ending() is some(ended) and @elapsed() - ended < limit)
 }
 
 fn Run.next_to_launch(edit self) -> ProbeId? {
-  claim result is none or result == @next_up
+  claim @is_system_full == old @is_system_full
+  claim if @is_system_full { result is none }
+  claim if result is none {
+    @is_system_full or @has_started_all_it_can()
+  } else {
+    result == @next_up
+  }
 
   if @is_system_full { return none }
   if @next_up is none { @next_up = @schedule.start_next() }
@@ -208,7 +267,8 @@ fn Run.next_to_launch(edit self) -> ProbeId? {
 }
 
 fn Run.launch(edit self, probe: ProbeId) {
-  proved require @next_up == probe
+  proved require @next_up == probe and not @is_system_full
+  claim if @is_system_full { last exec.start returned :failed(:too_many | :busy) }
 
   source = exec.any_argument(@nodes[@pairs[probe].source])
   destination = exec.any_argument(@nodes[@pairs[probe].destination])
@@ -233,6 +293,8 @@ fn Run.launch(edit self, probe: ProbeId) {
 }
 
 fn Run.wait_for_events(edit self, limit: Duration) {
+  claim if @is_system_full { old @is_system_full }
+
   has_suspects = @survivors.latest_ending() is not none
   tasks.limit_waits(
     if has_suspects { min(limit, poll_interval) } else { limit },
@@ -276,6 +338,8 @@ fn Run.handle_ending(edit self, probe: ProbeId, ending: exec.RunResult) {
   claim every other, finding in @findings {
     other == probe or identical(finding, (old @findings)[other])
   }
+
+  claim not @is_system_full
 
   // Only the survivors from before it was launched are ruled out as its own.
   claim if @survivors.suspects.get(probe) is some(suspect) {

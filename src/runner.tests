@@ -6,10 +6,10 @@ import ./pairs
 with Exec, Scripts = FakeExec.new(), Net = FakeStreams.new()
 
 // The nodes a to e are in a line, and z has no link.
-fn probe_line(list: Str, grace: Duration = 2s) -> List<Finding> {
+fn probe_line(list: Str, timeout: Duration = 10s) -> List<Finding> {
   line = network("abcdez", [("ab", 1), ("bc", 1), ("cd", 1), ("de", 1)])
   wanted = pairs.parse(list, line)
-  program = ProbeProgram { command: "probe", timeout: 10s, grace }
+  program = ProbeProgram { command: "probe", timeout, grace: 2s }
   run(program, line, wanted, routing.find_routes(line, wanted))
 }
 
@@ -30,6 +30,21 @@ test "probes that share a link take turns, and the others run at once" {
     Finding { outcome: :unreachable(:no_route(0)), waited: 0s },
   ]
   expect Exec.calls == [["probe", "a", "c"], ["probe", "c", "e"], ["probe", "c", "b"]]
+}
+
+test "a run can last for days" {
+  sim.set_max_delay(0ms)
+  Exec.register("probe", measures(20h))
+  expect probe_line("a c\nc b\nb d", timeout: 24h)
+    == [measured_after(0s), measured_after(20h), measured_after(40h)]
+}
+
+test "any number of probes run at once if they share no link" {
+  sim.set_max_delay(0ms)
+  Exec.register("probe", measures(3s))
+  began = Clock.monotonic()
+  expect probe_line("a a\n".repeat(100)) == List.filled(100, measured_after(0s))
+  expect Clock.monotonic() - began == 3s
 }
 
 test "a probe that times out keeps its links until it has exited" {
