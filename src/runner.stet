@@ -208,6 +208,11 @@ fn Run.run_probes(edit self) -> Failure {
       or last exec.start returned :failed(:too_many | :busy)
   }
 
+  // Only a wait reads output and enforces timeouts, so there's one even in a burst of starts.
+  claim before exec.start(_, _) {
+    after exec.start returned _ { Children.wait called }
+  }
+
   // Unless it's canceled, it goes on until only suspects are left, and the probes that they block.
   claim match result {
     :interrupted => is_interrupted returned true
@@ -220,11 +225,10 @@ fn Run.run_probes(edit self) -> Failure {
 
   while not is_interrupted() {
     invariant if @is_system_full { last exec.start returned :failed(:too_many | :busy) }
+    invariant after exec.start returned _ { Children.wait called }
 
     if @next_to_launch() is some(probe) {
       @launch(probe)
-
-      // Only a wait reads output and enforces timeouts, so there's one even in a burst of starts.
       @wait_for_events(0s)
     } else if @expects_an_exit(patience) {
       @wait_for_events(forever)
@@ -368,6 +372,15 @@ fn record(edit findings: [Finding?], probe: ProbeId, take finding: Finding) {
 }
 
 fn Run.all_findings(self, not_run: Failure) -> List<Finding> {
+  proved require @attempts.is_empty()
+  claim result.size == @pairs.size
+  claim every probe, finding in result {
+    finding.may_be_running == @survivors.suspects.has(probe) and match @findings[probe] {
+      some(recorded) => identical(finding.outcome, recorded.outcome)
+      none => finding.outcome == :failed(not_run)
+    }
+  }
+
   now = @elapsed()
   List.filled_by(@findings.size, probe => match @findings[probe] {
     some(finding) => Finding { ..finding, may_be_running: @survivors.is_suspect(probe) }

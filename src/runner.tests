@@ -58,6 +58,18 @@ test "a probe that times out keeps its links until it has exited" {
   ]
 }
 
+test "a timeout is enforced during a burst of slow starts" {
+  sim.set_max_delay(0ms)
+  Exec.register("probe", measures(1s))
+  Exec.register("probe", measures(15s), ["a", "b"])
+
+  // The starts take 21s in all, and by then the first probe would have printed its figure.
+  faults = List.filled_by(7, i => "slow(Exec.spawn, {i + 2}, 3s)").join(", ")
+  findings = simulate(replay: faults, () => probe_line("a b" + "\nc c".repeat(7)))
+  expect findings
+    == [Finding { outcome: :timed_out, waited: 0s }] + List.filled(7, measured_after(0s))
+}
+
 // Runs the probes while processes that SIGKILL didn't end come and go. Each change is a time, and
 // the processes that are there from then on.
 fn probe_with_survivors(list: Str, changes: [(Duration, List<Int>)]) -> List<Finding> {
