@@ -1,7 +1,12 @@
 // Works out which links a probe's traffic crosses. As in an IP network, each node chooses the next
 // link by the destination alone.
+part routing_proofs
+
 import graph
 import ./topology { Link, LinkId, NodeId, Topology }
+
+// A graph has at most 2^30 links, and each costs less than 2^32.
+const max_way_cost = 1 << 62
 
 pub data Pair { source: NodeId, destination: NodeId }
 
@@ -17,34 +22,90 @@ pub fn find_routes(topology: Topology, pairs: [Pair]) -> List<Route> {
     if route is :path(path) { is_path(topology.links, pairs[i], path) }
   }
 
+  // The path is the one that traffic takes, and "unreachable" means that it never arrives.
+  claim every i, route in result { is_routed(topology, pairs[i], route) }
+
   // A destination's table takes a search of the whole network, so its pairs share one.
   var routes = List<Route?>.filled(pairs.size, none)
   for destination, indexes in List
       .filled_by(pairs.size, i => i)
       .group_by(i => pairs[i].destination) {
-    next_links = forwarding_table(topology, destination)
-    for i in indexes { routes[i] = follow(topology.links, next_links, pairs[i]) }
+    invariant routes.size == pairs.size and are_right_so_far(topology, pairs, routes)
+
+    costs = least_costs(topology, destination)
+    next_links = forwarding_table(topology, destination, costs)
+    for i in indexes {
+      invariant routes.size == pairs.size and are_right_so_far(topology, pairs, routes)
+
+      route = follow(topology.links, next_links, pairs[i])
+      prove pairs[i].destination == destination
+      prove is_routed(topology, pairs[i], route)
+      routes[i] = route
+    }
   }
 
   routes.map(route => route else panic("every pair is in a group"))
 }
 
-// Returns the link on which each node sends traffic for `destination`: its static route if it has
-// one, or else the first link in the file that begins a cheapest way there.
-fn forwarding_table(topology: Topology, destination: NodeId) -> List<LinkId?> {
-  claim is_table(topology.links, result)
+// Returns the cost of each node's cheapest way to `destination`, if it has one.
+fn least_costs(topology: Topology, destination: NodeId) -> List<Int?> {
+  claim result.size == topology.nodes.size
+  claim are_least_costs(topology.links, destination, result)
 
   ends: List<(Int, Int)> = topology.links.map(link => (link.a, link.b))
   network = graph.Network.undirected(topology.nodes.size, ends)
     else panic("a topology's links join its own nodes")
-  costs: List<u32> = topology.links.map(link => link.cost)
+  link_costs: List<u32> = topology.links.map(link => link.cost)
 
   // allow(slow-guard): the list of starts has one item.
-  cheapest = network.shortest_paths([destination], costs)
+  cheapest = network.shortest_paths([destination], link_costs)
+  costs = List.filled_by(topology.nodes.size, node => cheapest.cost(node))
+
+  // The library's claims leave out that its sums stay in range, so the proof needs this test.
+  if costs.any(known => known is some(cost) and not 0 <= cost <= max_way_cost) {
+    panic("a cheapest way crosses no link twice")
+  }
+
+  prove every id, link in topology.links {
+    link.a < costs.size and link.b < costs.size and is_no_shortcut(link, costs)
+  } by {
+    prove ends[id] == (Int(link.a), Int(link.b)) and link_costs[id] == link.cost
+    prove network.has_numbered_edge(link.a, link.b, id)
+      and network.has_numbered_edge(link.b, link.a, id)
+    prove costs[link.a] == cheapest.cost(link.a) and costs[link.b] == cheapest.cost(link.b)
+    prove if cheapest.has_path(link.a) {
+      cheapest.cost_spec(link.b) <= cheapest.cost_spec(link.a) + link.cost
+    }
+
+    prove if cheapest.has_path(link.b) {
+      cheapest.cost_spec(link.a) <= cheapest.cost_spec(link.b) + link.cost
+    }
+  }
+
+  prove every node, known in costs {
+    if known is not none and node != destination {
+      any link in topology.links { begins_cheapest_way(link, costs, node) }
+    }
+  }
+
+  costs
+}
+
+// Returns the link on which each node sends traffic for `destination`: its static route if it has
+// one, or else the first link in the file that begins a cheapest way there.
+fn forwarding_table(topology: Topology, destination: NodeId, costs: [Int?]) -> List<LinkId?> {
+  proved require costs.size == topology.nodes.size
+  claim is_table(topology.links, result)
+  claim is_routing(topology, destination, costs, result)
 
   var next_links = List.filled_by(topology.nodes.size, at => topology.static_route(at, destination))
   for id, link in topology.links {
-    (some(from_a), some(from_b)) = (cheapest.cost(link.a), cheapest.cost(link.b)) else continue
+    invariant next_links.size == costs.size
+    invariant every at, next in next_links {
+      is_choice(topology, destination, costs, at, next, among: id)
+    }
+
+    (some(from_a), some(from_b)) = (costs[link.a], costs[link.b]) else continue
     if next_links[link.a] is none and from_a - from_b == link.cost { next_links[link.a] = id }
     if next_links[link.b] is none and from_b - from_a == link.cost { next_links[link.b] = id }
   }
@@ -56,6 +117,7 @@ fn forwarding_table(topology: Topology, destination: NodeId) -> List<LinkId?> {
 fn follow(links: [Link], next_links: [LinkId?], pair: Pair) -> Route {
   proved require is_table(links, next_links)
   claim if result is :path(path) { is_path(links, pair, path) }
+  claim follows(links, next_links, pair, result)
 
   var path = List<LinkId>(), at = pair.source, visited = Set.of([pair.source])
   while at != pair.destination {
@@ -66,10 +128,23 @@ fn follow(links: [Link], next_links: [LinkId?], pair: Pair) -> Route {
     }
 
     invariant has_no_repeats(path)
+    invariant is_trail(links, next_links, pair.source, path, at)
+    invariant visited.has(pair.source)
+    invariant every node in visited {
+      node == at or (node != pair.destination and stays_in(links, next_links, node, visited))
+    }
 
-    id = next_links[at] else return :unreachable(:no_route(at))
+    id = next_links[at] else {
+      proof never_arrives_from(links, next_links, visited, pair)
+      return :unreachable(:no_route(at))
+    }
+
     at = links[id].other_end(at)
-    if visited.has(at) { return :unreachable(:loops_at(at)) }
+    if visited.has(at) {
+      proof never_arrives_from(links, next_links, visited, pair)
+      return :unreachable(:loops_at(at))
+    }
+
     visited.add(at)
     path.push(id)
   }
@@ -103,4 +178,127 @@ spec fn is_table(links: [Link], next_links: [LinkId?]) -> Bool {
   every at, next in next_links {
     if next is some(id) { id < links.size and links[id].touches(at) }
   }
+}
+
+// Whether `route` is what becomes of the pair's traffic under the routing that README.md describes.
+pub spec fn is_routed(topology: Topology, pair: Pair, route: Route) -> Bool {
+  any costs: List<Int?> {
+    any next_links: List<LinkId?> {
+      are_least_costs(topology.links, pair.destination, costs)
+        and is_routing(topology, pair.destination, costs, next_links)
+        and follows(topology.links, next_links, pair, route)
+    }
+  }
+}
+
+// Whether `costs` solves Bellman's equations: no link offers a cheaper way, and some link gives
+// each node its cost.
+spec fn are_least_costs(links: [Link], destination: Int, costs: [Int?]) -> Bool {
+  0 <= destination < costs.size
+    and costs[destination] == 0
+    and (every link in links {
+      link.a < costs.size and link.b < costs.size and is_no_shortcut(link, costs)
+    })
+    and every node, known in costs {
+      if known is some(cost) {
+        cost >= 0
+          and (node == destination or any link in links { begins_cheapest_way(link, costs, node) })
+      }
+    }
+}
+
+// Whether crossing the link would give neither of its ends a cheaper way, or its first one.
+spec fn is_no_shortcut(link: Link, costs: [Int?]) -> Bool {
+  match (costs.get(link.a), costs.get(link.b)) {
+    (some(some(a)), some(some(b))) => a <= link.cost + b and b <= link.cost + a
+    (some(none), some(none)) => true
+    else => false
+  }
+}
+
+spec fn begins_cheapest_way(link: Link, costs: [Int?], at: Int) -> Bool {
+  (some(some(a)), some(some(b))) = (costs.get(link.a), costs.get(link.b)) else return false
+  (at == link.a and a == link.cost + b) or (at == link.b and b == link.cost + a)
+}
+
+spec fn is_routing(
+  topology: Topology,
+  destination: NodeId,
+  costs: [Int?],
+  next_links: [LinkId?],
+) -> Bool {
+  next_links.size == costs.size and every at, next in next_links {
+    is_choice(topology, destination, costs, at, next, among: topology.links.size)
+  }
+}
+
+// Whether `next` is the node's static route, or else the first link that begins a cheapest way. It
+// looks at only the first `among` links.
+spec fn is_choice(
+  topology: Topology,
+  destination: NodeId,
+  costs: [Int?],
+  at: Int,
+  next: LinkId?,
+  among: Int,
+) -> Bool {
+  if topology.static_routes.get((at, destination)) is some(fixed) { return next == fixed }
+  links = topology.links
+  is_cheapest = if next is some(id) {
+    id < links.size and begins_cheapest_way(links[id], costs, at)
+  }
+
+  is_cheapest and every id, link in links {
+    id >= (next else among) or not begins_cheapest_way(link, costs, at)
+  }
+}
+
+// Whether a path is the one that the table gives, and unreachable traffic would never arrive.
+spec fn follows(links: [Link], next_links: [LinkId?], pair: Pair, route: Route) -> Bool {
+  match route {
+    :path(path) => is_trail(links, next_links, pair.source, path, pair.destination)
+    :unreachable(_) => every hops: Int {
+      not arrives(links, next_links, pair.source, pair.destination, hops)
+    }
+  }
+}
+
+// The node that the table sends traffic on to.
+spec fn next_node(links: [Link], next_links: [LinkId?], at: Int) -> Int? {
+  some(some(id)) = next_links.get(at) else return none
+  link = try links.get(id)
+  if at == link.a { link.b } else { link.a }
+}
+
+// Whether each link of `path` is the table's choice at the node that it leaves.
+spec fn is_trail(
+  links: [Link],
+  next_links: [LinkId?],
+  start: Int,
+  path: [LinkId],
+  end: Int,
+) -> Bool {
+  id = path.last() else return start == end
+  link = links.get(id) else return false
+  from = if end == link.b { link.a } else { link.b }
+  next_links.get(from) is some(some(chosen))
+    and chosen == id
+    and next_node(links, next_links, from) == end
+    and is_trail(links, next_links, start, path[..path.size - 1], from)
+}
+
+// Whether traffic gets from `at` to `destination` within this many hops.
+spec fn arrives(
+  links: [Link],
+  next_links: [LinkId?],
+  at: Int,
+  destination: Int,
+  hops: Int,
+) -> Bool {
+  decreases hops
+
+  at == destination
+    or (hops > 0
+      and next_node(links, next_links, at) is some(next)
+      and arrives(links, next_links, next, destination, hops - 1))
 }

@@ -35,7 +35,8 @@ pub type Topology {
   pub readonly links: List<Link> = [],
   node_ids: Map<Text, NodeId> = Map(),
   link_ids: Map<Text, LinkId> = Map(),
-  static_routes: Map<(NodeId, NodeId), LinkId> = Map(),  // The key is (at, destination).
+  // The key is (at, destination).
+  pub readonly static_routes: Map<(NodeId, NodeId), LinkId> = Map(),
 }
   claim every _, id in @link_ids { id < @links.size }
   claim every key, id in @static_routes { id < @links.size and @links[id].touches(key.0) }
