@@ -1,4 +1,5 @@
 import ./helpers { network }
+import ./model { Wiring, letter, node_count }
 
 // The names of the links from the first node of `ends` to the second, or why there are none.
 fn route_of(net: Topology, ends: Str) -> Text {
@@ -42,59 +43,20 @@ test "traffic that static routes send in a circle never arrives" {
   expect route_of(net, "cd") == "cd"
 }
 
-const letters = "abcde"
+test "every pair's route matches a slow model" (wiring: Wiring) {
+  drawn = model.Network.of(wiring)
+  net = topology.parse(drawn.json())
+  pairs = List.filled_by(node_count * node_count, i => Pair {
+    source: i / node_count,
+    destination: i % node_count,
+  })
 
-type Node = Int where 0 <= it < 5
-type SmallCost = Int where 1 <= it <= 3
-data Cable { a: Node, b: Node, cost: SmallCost }
-
-// A slow model of README.md's routing, for one pair. `fixed` maps (at, destination) to a cable.
-fn model_path(cables: [Cable], fixed: Map<(Int, Int), Int>, from: Int, to: Int) -> List<Int>? {
-  var distance = List.filled_by(5, node => if node == to { 0 } else { 1000 })
-  for _ in 0..5 {
-    for cable in cables {
-      distance[cable.a] = min(distance[cable.a], distance[cable.b] + cable.cost)
-      distance[cable.b] = min(distance[cable.b], distance[cable.a] + cable.cost)
-    }
-  }
-
-  var path = List<Int>(), at = from
-  while at != to {
-    if path.size > 5 or distance[at] == 1000 { return none }
-    here =
-      List.filled_by(cables.size, id => id).filter(id => cables[id].a == at or cables[id].b == at)
-    best = try here.min_by(id => cables[id].cost + distance[cables[id].a + cables[id].b - at])
-    id = fixed.get((at, to)) else best
-    path.push(id)
-    at = cables[id].a + cables[id].b - at
-  }
-
-  path
-}
-
-fn letter(node: Int) -> Text { letters[node..node + 1] }
-
-test "every pair's route matches a slow model" (drawn: List<(Cable, Node?)>) {
-  var cables = List<Cable>(), links = List<(Text, Int)>()
-  var fixed = Map<(Int, Int), Int>(), routes = List<(Text, Text, Text)>()
-  for (cable, routed_to) in drawn {
-    if cable.a == cable.b { continue }
-    name = "{letter(cable.a)}{letter(cable.b)}{cables.size}"
-    if routed_to is some(to) and to != cable.a and not fixed.has((cable.a, to)) {
-      fixed[(cable.a, to)] = cables.size
-      routes.push((letter(cable.a), letter(to), name))
-    }
-
-    cables.push(cable)
-    links.push((name, cable.cost))
-  }
-
-  pairs = List.filled_by(25, i => Pair { source: i / 5, destination: i % 5 })
-  for i, route in find_routes(network(letters, links, routes), pairs) {
-    expected = model_path(cables, fixed, i / 5, i % 5)
+  for i, route in find_routes(net, pairs) {
+    expected = drawn.route(pairs[i].source, pairs[i].destination)
     match route {
-      :path(path) => expect expected == path.map(id => Int(id))
-      :unreachable(_) => expect expected is none
+      :path(path) => expect expected == :crosses(path.map(id => net.links[id].name))
+      :unreachable(:no_route(at)) => expect expected == :stops_at(letter(at))
+      :unreachable(:loops_at(at)) => expect expected == :returns_to(letter(at))
     }
   }
 }
