@@ -103,6 +103,29 @@ test "a signal stops the probes, and every pair is still reported" with scenario
   })
 }
 
+test "a process that outlives SIGKILL is reported, and doesn't hold up a signal" with scenarios {
+  with_line("a c\nb a", () => {
+    sim.set_max_delay(0ms)
+    Exec.register("probe", measures(1h))
+    process = start_command("{files} --timeout 10s probe")
+    scenarios.wait(5s)
+    Exec.orphans = [exec.Orphan { pid: 7777, is_running: true }]
+    scenarios.wait(15s)
+    is_interrupted = each(false, true)
+    if is_interrupted { process.signal(:term) }
+    expect process.wait_for_exit(if is_interrupted { 2s } else { 1m })
+      == if is_interrupted { 143 } else { 1 }
+    expect process.stdout().lines()[1..].map(line => line.words().list().join(" ")) == [
+      "a c timed-out - 0.000 ab,bc its process may still be running",
+      if is_interrupted {
+        "b a failed - 20.000 ab interrupted"
+      } else {
+        "b a failed - 70.001 ab not run: a probe that wouldn't exit held one of its links"
+      },
+    ]
+  })
+}
+
 test "a report that nobody reads is an error" with scenarios {
   with_line("a b", () => {
     Exec.register("probe", measures(3s))

@@ -110,6 +110,27 @@ test "a probe that never exits never gives its links back, and holds up no other
   ]
 }
 
+test "a survivor's exit is noticed while other probes are running" {
+  sim.set_max_delay(0ms)
+  Exec.register("probe", measures(8s))
+  Exec.register("probe", measures(1h), ["a", "c"])
+
+  // The second "d e" runs from 8s to 16s.
+  findings = probe_with_survivor("a c\na b\nd e\nd e", until: 13s)
+  expect findings[1] == measured_after(timeout_noticed + 3s)
+}
+
+test "the minute of waiting counts from the latest kill" {
+  sim.set_max_delay(0ms)
+  Exec.register("probe", measures(8s))
+  Exec.register("probe", measures(1h), ["a", "b"])
+  Exec.register("probe", measures(1h), ["c", "e"])
+
+  // "a b" is killed at 10s, and "c e" at 18s.
+  findings = probe_with_survivors("a b\nc d\nc e\nc d", [(9s, [77]), (17s, [77, 88]), (75s, [])])
+  expect findings[3] == Finding { outcome: :measured(940.0), waited: 75s + 1ms }
+}
+
 test "a survivor isn't blamed on a probe that started after it was found" {
   sim.set_max_delay(0ms)
   Exec.register("probe", measures(6s))
