@@ -13,11 +13,32 @@ const headings: List<Text> = [
 pub fn format(network: Topology, pairs: [Pair], routes: [Route], findings: [Finding]) -> Text {
   require routes.size == pairs.size, findings.size == pairs.size
 
-  rows = List.filled_by(pairs.size, i => row(network, pairs[i], routes[i], findings[i]))
-  unicode.format_table([headings] + rows, [:left, :left, :left, :right, :right])
+  // Below the headings, the table has just one row for each pair, with that pair's own result.
+  claim before unicode.format_table(rows, _) {
+    rows.size == 1 + pairs.size
+      and every i, pair in pairs { tells(rows[1 + i], network, pair, findings[i].outcome) }
+  }
+
+  pair_rows = List.filled_by(pairs.size, i => row(network, pairs[i], routes[i], findings[i]))
+  unicode.format_table([headings] + pair_rows, [:left, :left, :left, :right, :right])
+}
+
+// Whether a row names the pair and its result, and has a figure only if that was measured.
+spec fn tells(cells: [Text], network: Topology, pair: Pair, outcome: Outcome) -> Bool {
+  cells.size >= 4
+    and network.nodes.get(pair.source) == cells[0]
+    and network.nodes.get(pair.destination) == cells[1]
+    and match outcome {
+      :measured(_) => cells[2] == "measured"
+      :failed(_) => cells[2] == "failed" and cells[3] == "-"
+      :timed_out => cells[2] == "timed-out" and cells[3] == "-"
+      :unreachable(_) => cells[2] == "unreachable" and cells[3] == "-"
+    }
 }
 
 fn row(network: Topology, pair: Pair, route: Route, finding: Finding) -> List<Text> {
+  claim tells(result, network, pair, finding.outcome)
+
   var cells: List<Text> = [
     network.nodes[pair.source],
     network.nodes[pair.destination],
