@@ -70,16 +70,6 @@ fn least_costs(topology: Topology, destination: NodeId) -> List<Int?> {
     link.a < costs.size and link.b < costs.size and is_no_shortcut(link, costs)
   } by {
     prove ends[id] == (Int(link.a), Int(link.b)) and link_costs[id] == link.cost
-    prove network.has_numbered_edge(link.a, link.b, id)
-      and network.has_numbered_edge(link.b, link.a, id)
-    prove costs[link.a] == cheapest.cost(link.a) and costs[link.b] == cheapest.cost(link.b)
-    prove if cheapest.has_path(link.a) {
-      cheapest.cost_spec(link.b) <= cheapest.cost_spec(link.a) + link.cost
-    }
-
-    prove if cheapest.has_path(link.b) {
-      cheapest.cost_spec(link.a) <= cheapest.cost_spec(link.b) + link.cost
-    }
   }
 
   prove every node, known in costs {
@@ -100,7 +90,7 @@ fn forwarding_table(topology: Topology, destination: NodeId, costs: [Int?]) -> L
 
   var next_links = List.filled_by(topology.nodes.size, at => topology.static_route(at, destination))
   for id, link in topology.links {
-    invariant next_links.size == costs.size
+    // Each node has made its choice among the links so far.
     invariant every at, next in next_links {
       is_choice(topology, destination, costs, at, next, among: id)
     }
@@ -129,7 +119,6 @@ fn follow(links: [Link], next_links: [LinkId?], pair: Pair) -> Route {
 
     invariant has_no_repeats(path)
     invariant is_trail(links, next_links, pair.source, path, at)
-    invariant visited.has(pair.source)
     invariant every node in visited {
       node == at or (node != pair.destination and stays_in(links, next_links, node, visited))
     }

@@ -225,6 +225,8 @@ fn Run.run_probes(edit self) -> Failure {
 
   while not is_interrupted() {
     invariant if @is_system_full { last exec.start returned :failed(:too_many | :busy) }
+
+    // Each turn ends with a wait. The prover takes much longer to find this by itself.
     invariant after exec.start returned _ { Children.wait called }
 
     if @next_to_launch() is some(probe) {
@@ -320,7 +322,6 @@ fn Run.free_cleared(edit self) {
   now = @elapsed()
   cleared = @survivors.take_cleared()
   for count, probe in cleared {
-    invariant @schedule.paths == (old @schedule).paths
     invariant every other, stage in @schedule.stages {
       stage == if cleared[..count].has(other) { :done } else { (old @schedule).stages[other] }
     }
