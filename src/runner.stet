@@ -160,6 +160,13 @@ pub fn run(
     }
   }
 
+  // The claims on these functions cover every start of a process, and every release of a link.
+  claim never uses exec.start except [Run.launch]
+  claim never uses Schedule.finish except [Run.handle_ending, Run.free_cleared]
+
+  // A survivor is known by its process ID, which can't be used again unless it's reaped.
+  claim never uses Exec.reap
+
   paths = routes.map(route => if route is :path(path) { copy path } else { List<LinkId>() })
   spec all_paths = paths
   var plan = Schedule.new(paths, network.links.size)
