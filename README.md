@@ -35,19 +35,42 @@ line. After `--timeout` (60s by default) it gets SIGTERM, and after `--grace` (2
 that it started are killed.
 
 ## How sure you can be
-Proved, for every input:
-- The schedule never has two running probes with a link in common, and passes over a waiting probe
-  only if a running one crosses one of its links.
-- A path is a connected sequence of links from its source to its destination, with no link repeated.
-- There are as many results as pairs.
-- A throughput is taken only from a probe that exited with 0 and had nothing left to kill.
+### Proved, for every input
+**Paths.** A path is a connected sequence of links from its source to its destination, with no link
+repeated, and it's the one that the routing above chooses. A pair is called unreachable only if its
+traffic would never arrive. If any links join the two nodes, and no static route is for that
+destination, it gets a path.
 
-Checked at run time: no probe is given a result twice.
+**Links.** Two probes that have been started, and aren't known to have exited, never have a link in
+common. A probe that timed out or was killed keeps its links until the system lists no leftover
+process that could be its own.
 
-Only tested:
-- That the processes follow the schedule. Simulated runs check at every step, with faults injected,
-  that no two share a link, and thousands of real probes check it too.
-- That a probe that times out keeps its links until all of its processes have exited, including a
-  real one that outlives SIGKILL.
-- That a path is the one that the routing chooses, and that an unreachable destination has none.
-- Reading the files, the waiting times, and that each line of the report has its own pair's result.
+**Waiting.** The prober never waits for an exit while a probe could start, unless the system has
+just refused it a process. Between any two starts it attends to the running probes, which is when
+timeouts are enforced.
+
+**Results.** Unless it's interrupted, the prober goes on until every probe has ended, or shares a
+link with one that's reported as possibly still running. Only such a probe is reported as held up by
+one that wouldn't exit. The report's table has one row for each pair, with that pair's result. It
+has a throughput only if the probe exited with 0 and had nothing left to kill.
+
+### Where the proofs stop
+- They start from the topology and the pairs as they were read, and end at the table's cells.
+- They take Stet's libraries and the system at their word on when a process has exited, how it
+  ended, and which processes are left over.
+- They don't say that the program finishes, or that it never panics.
+
+### Checked at run time
+- Only a probe that was started can end, and only once.
+- The cost of each cheapest way is in range, which the proof about paths relies on.
+
+### Only tested
+- That the processes do what the prober believes: each gets its own pair, is stopped at its timeout
+  along with its helpers, and is gone before its links are used again. Simulated runs check at every
+  step that no two share a link, on drawn networks and with faults injected. Thousands of real
+  probes check it too, including some with helpers and one that outlives SIGKILL.
+- How soon a leftover process's exit is noticed, and how long it's waited for.
+- That each line has its own probe's figure, path, waiting time and detail, including the node at
+  which unreachable traffic ends up.
+- Reading the files and a probe's output, printing the table, the exit codes and stopping at a
+  signal.
