@@ -51,11 +51,13 @@ timeouts are enforced.
 
 **Results.** Unless it's interrupted, the prober goes on until every probe has ended, or shares a
 link with one that's reported as possibly still running. Only such a probe is reported as held up by
-one that wouldn't exit. The report's table has one row for each pair, with that pair's result. It
-has a throughput only if the probe exited with 0 and had nothing left to kill.
+one that wouldn't exit. The report's table has one row for each pair, with that pair's result, and
+a throughput only if that's "measured". A probe's ending counts as measured only if it exited with 0
+and had nothing left to kill.
 
 ### Where the proofs stop
-- They start from the topology and the pairs as they were read, and end at the table's cells.
+- They start from the topology and the pairs as they were read, and end at the table's cells. That
+  main hands the results to the report unchanged is only tested.
 - They take Stet's libraries and the system at their word on when a process has exited, how it
   ended, and which processes are left over.
 - They don't say that the program finishes, or that it never panics.
@@ -69,7 +71,8 @@ has a throughput only if the probe exited with 0 and had nothing left to kill.
   along with its helpers, and is gone before its links are used again. Simulated runs check at every
   step that no two share a link, on drawn networks and with faults injected. Thousands of real
   probes check it too, including some with helpers and one that outlives SIGKILL.
-- How soon a leftover process's exit is noticed, and how long it's waited for.
+- Which leftover processes are older than a probe, and so can't be its own. Also how soon one's exit
+  is noticed, and how long it's waited for.
 - That each line has its own probe's figure, path, waiting time and detail, including the node at
   which unreachable traffic ends up.
 - Reading the files and a probe's output, printing the table, the exit codes and stopping at a
