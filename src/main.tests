@@ -179,11 +179,16 @@ fn with_probes(requests: [Request], scene: fn()) {
   )
 }
 
-// The most probes that are running on any one link. This asks the simulated machine, and not the
-// schedule. Process 0 is the prober, and `started` more have followed it.
-fn most_on_one_link(started: Size) -> Int {
+// This asks the simulated machine, and not the schedule. Process 0 is the prober, and `started`
+// more have followed it.
+fn still_running(started: Size) -> List<HostProcess> {
   processes = List.filled_by(started, i => HostProcess { n: i + 1 })
-  running = processes.filter(process => process.exit_code() is none).map(process => process.words())
+  processes.filter(process => process.exit_code() is none)
+}
+
+// The most probes that are running on any one link.
+fn most_on_one_link(started: Size) -> Int {
+  running = still_running(started).map(process => process.words())
 
   // On a line, a probe crosses just the links between its two nodes.
   counts = [("a", "b"), ("b", "c"), ("c", "d"), ("d", "e")].map(((left, right)) => {
@@ -248,9 +253,15 @@ test "whatever fails, no two processes share a link, and each pair is reported o
       () => { simulate(() => run_command("{files} --timeout 10s probe")) },
     )
 
-    // However the prober ended, it left no probe running.
+    // If the prober was killed, there can be no report, and its probes were killed with it. One
+    // that the simulation has made hang may not end until the hang does.
+    if result.exit_code == 137 {
+      for probe in still_running(Exec.calls.size) { expect probe.wait_for_exit(3h) == 137 }
+      return
+    }
+
+    // However else the prober ended, it left no probe running.
     expect most_on_one_link(Exec.calls.size) == 0
-    if result.exit_code == 137 { return }  // It was killed, so there can be no report.
 
     // SIGTERM, or a failure to read the files or to find the program, can end it before it begins.
     if result.exit_code == 2 or (result.exit_code == 143 and result.stdout == "") {
