@@ -167,6 +167,19 @@ test "a process that was there before the run isn't blamed on a probe" {
     == [Finding { outcome: :timed_out, waited: 0s }, measured_after(timeout_noticed)]
 }
 
+test "a process that turns up during the run isn't blamed on a later probe" {
+  sim.set_max_delay(0ms)
+  Exec.register("probe", measures(3s))
+  Exec.register("probe", measures(1h), ["a", "c"])
+
+  // No probe has been killed when process 77 appears. "a c" starts at 3s.
+  expect probe_with_survivors("a b\na c\na b", [(1s, [77])]) == [
+    measured_after(0s),
+    Finding { outcome: :timed_out, waited: 3s },
+    measured_after(3s + timeout_noticed),
+  ]
+}
+
 test "links stay reserved while the system can't say what's running" {
   sim.set_max_delay(0ms)
   Exec.register_once("probe", measures(1h))

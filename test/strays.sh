@@ -24,6 +24,29 @@ sh -c 'sleep 90 & echo $! > job.pid; exec "$@"' sh \
 kill "$(cat job.pid)"
 expect_report 'a b timed-out - ab' 'b a measured 940 ab'
 
+# Nor is a daemon that such a job leaves behind during one probe blamed on a later probe.
+cat > daemonizes <<'END'
+#!/bin/sh
+for _ in $(seq 300); do [ -e began ] || sleep 0.1; done
+(sleep 90 & echo $! > daemon.pid)
+touch detached
+END
+
+cat > hangs_second <<'END'
+#!/bin/sh
+touch began
+until [ -e detached ]; do sleep 0.1; done
+if [ "$1" = b ]; then sleep 60; fi
+echo 940
+END
+chmod +x daemonizes hangs_second
+
+printf 'a b\nb a\na b\n' > three.txt
+sh -c './daemonizes & exec "$@"' sh \
+  "$PROGRAM" --topology net.json --pairs three.txt --timeout 3s ./hangs_second > report || test $? = 1
+kill "$(cat daemon.pid)"
+expect_report 'a b measured 940 ab' 'b a timed-out - ab' 'a b measured 940 ab'
+
 # If the process that watches a probe's tree is killed, as it may be when memory runs out, the
 # probe's helper lives on. It keeps the link until it exits.
 cat > loses_watcher <<'END'
