@@ -283,6 +283,12 @@ fn Run.launch(edit self, probe: ProbeId) {
   proved require @next_up == probe and not @is_system_full
   claim if @is_system_full { last exec.start returned :failed(:too_many | :busy) }
 
+  // The processes that can't be the probe's own are just those that were there as it started. With
+  // fewer it could hold its links for a stranger, and with more it could free them too soon.
+  claim before exec.start(_, _) { Exec.adopted called }
+  claim after exec.start returned _ { Exec.adopted never called }
+  claim if @attempts.get(probe) is some(attempt) { survivors.is_latest_list(attempt.earlier) }
+
   source = exec.any_argument(@nodes[@pairs[probe].source])
   destination = exec.any_argument(@nodes[@pairs[probe].destination])
 

@@ -32,6 +32,11 @@ pub fn Survivors.watch() -> Survivors {
   Survivors { last_seen: if Exec.adopted() is :ok(pids) { pids } else { [] } }
 }
 
+// Whether these are the processes in the system's latest list, or none if it couldn't give one.
+pub spec fn is_latest_list(earlier: Earlier) -> Bool {
+  if last Exec.adopted returned :ok(pids) { earlier.pids == pids } else { earlier.pids.is_empty() }
+}
+
 pub fn Survivors.so_far(self) -> Earlier {
   claim result.pids == @last_seen
 
