@@ -37,6 +37,8 @@
 - If something kills the process that watches over a probe, the probe has failed. What it started
   isn't killed, and keeps its links as a process that outlives SIGKILL does.
 - A child that the prober already has when it starts, as after `server & exec prober`, holds no link.
+  A daemon that such a child leaves behind is only held against the probes that were running then,
+  and only if they're killed.
 - If the system has no room for another process, the probe starts after the next exit. That isn't
   counted as waiting for links. It fails only if no other probe is running.
 - After a signal, the probes that hadn't ended are reported as failed, with "interrupted", and the

@@ -295,17 +295,14 @@ fn Run.launch(edit self, probe: ProbeId) {
   // A tree has ended only when all of its processes have, so a script's helpers can't go on using
   // the links after they're freed.
   options = exec.Start { output: :pipe, error: :pipe, group: :tree(@program.grace) }
+  earlier = Earlier.list_now()
   started = exec.start("{@program.command} {source} {destination}", options)
   if started is :failed(:too_many | :busy) and not @attempts.is_empty() {
     @is_system_full = true
     return
   }
 
-  @attempts[probe] = Attempt {
-    waited: @schedule.time_waited(probe, @elapsed()),
-    earlier: @survivors.so_far(),
-  }
-
+  @attempts[probe] = Attempt { waited: @schedule.time_waited(probe, @elapsed()), earlier }
   @next_up = none
   stop = exec.StopOptions { grace: @program.grace }
   if not @processes.add(probe, started, @program.timeout, stop) { panic("a probe ran twice") }

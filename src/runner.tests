@@ -184,7 +184,7 @@ test "links stay reserved while the system can't say what's running" {
   sim.set_max_delay(0ms)
   Exec.register_once("probe", measures(1h))
   Exec.register("probe", measures(3s))
-  Exec.adopted.answer_next(:failed(:busy))  // as the run begins
+  Exec.adopted.answer_next(:failed(:busy))  // as the first probe starts
   Exec.adopted.answer_next(:failed(:busy))  // after the timeout
   expect probe_line("a c\na b")[1] == measured_after(timeout_noticed + poll_interval)
 }

@@ -7,15 +7,25 @@ import exec
 import system
 import ./schedule { ProbeId }
 
-// The survivors that were there before a probe started, and so can't be its own.
+// The leftover processes that were there before a probe started, and so can't be its own. Some may
+// be no probe's: `server & exec prober` leaves this program the server, and later its orphans.
 pub type Earlier { pub readonly pids: List<Int> }
+
+// If the system can't list them, they all count against the probe, which is the safe mistake.
+pub fn Earlier.list_now() -> Earlier {
+  claim Exec.adopted called and is_latest_list(result)
+
+  Earlier { pids: if Exec.adopted() is :ok(pids) { pids } else { [] } }
+}
+
+// Whether these are the processes in the system's latest list, or none if it couldn't give one.
+pub spec fn is_latest_list(earlier: Earlier) -> Bool {
+  if last Exec.adopted returned :ok(pids) { earlier.pids == pids } else { earlier.pids.is_empty() }
+}
 
 pub type Suspect { pub readonly earlier: Earlier, since: Duration }
 
-pub type Survivors {
-  pub readonly last_seen: List<Int> = [],
-  pub readonly suspects: Map<ProbeId, Suspect> = Map(),
-}
+pub type Survivors { pub readonly suspects: Map<ProbeId, Suspect> = Map() }
 
 pub type CantWatch { pub cause: system.FsError }
 
@@ -26,21 +36,7 @@ pub fn Survivors.watch() -> Survivors {
   }
 
   if Exec.adopt_orphans() is :failed(cause) { fail CantWatch { cause } }
-
-  // A shell that runs `server & exec prober` leaves this program children that are no probe's. If
-  // the system can't list them, they count against the suspects, which is the safe mistake.
-  Survivors { last_seen: if Exec.adopted() is :ok(pids) { pids } else { [] } }
-}
-
-// Whether these are the processes in the system's latest list, or none if it couldn't give one.
-pub spec fn is_latest_list(earlier: Earlier) -> Bool {
-  if last Exec.adopted returned :ok(pids) { earlier.pids == pids } else { earlier.pids.is_empty() }
-}
-
-pub fn Survivors.so_far(self) -> Earlier {
-  claim result.pids == @last_seen
-
-  Earlier { pids: @last_seen }
+  Survivors {}
 }
 
 // Notes a probe that has ended, but may have left a survivor.
@@ -49,8 +45,6 @@ pub fn Survivors.suspect(edit self, probe: ProbeId, take earlier: Earlier, now: 
   claim every other: ProbeId {
     other == probe or @suspects.get(other) == (old @suspects).get(other)
   }
-
-  claim @last_seen == old @last_seen
 
   @suspects[probe] = Suspect { earlier, since: now }
 }
@@ -82,10 +76,6 @@ pub fn Survivors.take_cleared(edit self) -> List<ProbeId> {
     @suspects.get(probe) == if result.has(probe) { none } else { (old @suspects).get(probe) }
   }
 
-  // A process only counts as an earlier one once the system has listed it.
-  claim @last_seen == old @last_seen
-    or (last Exec.adopted returned :ok(pids) and @last_seen == pids)
-
   if @suspects.is_empty() { return [] }
   :ok(pids) = Exec.adopted() else return []  // Nothing is known until a later call succeeds.
 
@@ -95,6 +85,5 @@ pub fn Survivors.take_cleared(edit self) -> List<ProbeId> {
   }
 
   for probe in cleared { _ = @suspects.swap_remove(probe) }
-  @last_seen = pids
   cleared
 }
