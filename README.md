@@ -18,7 +18,8 @@ The example's servers are simulated. When every probe has ended, it prints a lin
 WAITED/S is the seconds from the start of the run until the probe's links were all free.
 
 It exits with 0 if every pair was measured, 1 if not, 2 if it couldn't begin, and 3 if the report
-couldn't be written. Ctrl-C, SIGTERM or SIGHUP stops the probes, and still prints the report.
+couldn't be written. Ctrl-C, SIGTERM or SIGHUP stops the probes, and still prints the report. While
+it's reading the files or working out the paths, they end it at once, with no report.
 
 ## What you give it
 **The topology** is JSON, as in [example/network.json](example/network.json). A link carries traffic

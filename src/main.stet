@@ -6,7 +6,7 @@ import sockets
 import tasks
 import ./pairs
 import ./report
-import ./routing { Pair }
+import ./routing { Pair, Route }
 import ./runner { ProbeProgram }
 import ./topology { Topology }
 
@@ -60,8 +60,17 @@ fn find_program(options: Options) -> ProbeProgram {
   ProbeProgram { command, timeout: options.timeout, grace: options.grace }
 }
 
-fn probe_and_report(program: ProbeProgram, network: Topology, wanted: [Pair]) -> u8 {
-  routes = routing.find_routes(network, wanted)
+fn probe_and_report(
+  program: ProbeProgram,
+  network: Topology,
+  wanted: [Pair],
+  routes: [Route],
+) -> u8 {
+  proved require routes.size == wanted.size
+  proved require every i, route in routes {
+    if route is :path(path) { routing.is_path(network.links, wanted[i], path) }
+  }
+
   findings = runner.run(program, network, wanted, routes) catch e {
     return io.report(exit_cant_start, "prober: can't keep track of processes here: {e.cause}")
   }
@@ -80,9 +89,12 @@ fn run(options: Options) -> u8 {
   wanted = read_pairs(options.pairs, network)
   program = find_program(options)
 
+  // This can take minutes and never waits, so it wouldn't notice a signal that had been caught.
+  routes = routing.find_routes(network, wanted)
+
   time_to_stop = program.grace + time_to_report
   (exit_code, received) = sockets.until_signal([:int, :term, :hup], time_to_stop, () => {
-    probe_and_report(program, network, wanted)
+    probe_and_report(program, network, wanted, routes)
   })
 
   if received is some(signal) { Signals.exit_with_signal(signal) }
