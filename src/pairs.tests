@@ -13,6 +13,10 @@ test "blank lines, comments and extra spaces are skipped" {
   expect parse_text("# a b\n\n  a \t c  # the long way\r\n") == [(0, 2)]
 }
 
+test "a comment doesn't swallow the pairs after a carriage return" {
+  expect parse_text("# source destination\ra b\rb c\r") == [(0, 1), (1, 2)]
+}
+
 test "a bad line is refused with its number" {
   expect parse_text("\n" + each("a", "a b c", "a # b")) fails BadLine {
     number: 2,
