@@ -28,3 +28,27 @@ test "a bad line is refused with its number" {
     problem: :mistake(:unknown_node("z")),
   }
 }
+
+type Node = Int where 0 <= it <= 2
+
+data Line { pair: (Node, Node)?, has_comment: Bool, is_indented: Bool, ending: Ending }
+
+table Ending | text: Str {
+  lf         | "\n"
+  cr_lf      | "\r\n"
+  cr         | "\r"
+}
+
+fn Line.text(self) -> Text {
+  names = if @pair is some((from, to)) { "{"abc"[from..=from]} {"abc"[to..=to]}" } else { "" }
+  indent = if @is_indented { " \t" } else { "" }
+  comment = if @has_comment { " # a b" } else { "" }
+  "{indent}{names}{comment}{@ending.text}"
+}
+
+test "however a list is laid out, it's read as just the pairs that were written" (
+  lines: List<Line>,
+) {
+  written = lines.filter_map(line => line.pair).map(((from, to)) => (Int(from), Int(to)))
+  expect parse_text(lines.map(line => line.text()).join("")) == written
+}
