@@ -23,6 +23,7 @@
 ## Other rules
 - A node's or a link's name is one word with no comma, and doesn't begin with `-`, `+` or `#`.
 - A mistake in either file, or a probe program that can't be found, is refused before any probe runs.
+- A line in the list of pairs ends with LF, CR LF or CR.
 - A pair that's listed twice is two probes. A node can be paired with itself, which takes no link.
 - A destination is unreachable if static routes send its traffic in a circle.
 - Only the last 4 KB of a probe's output are kept, and its last line has to begin within them.

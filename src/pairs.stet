@@ -18,7 +18,10 @@ pub BadLine is Shown {
 // Skips blank lines and comments. A pair that's listed twice is two probes.
 pub fn parse(text: Str, network: Topology) -> List<Pair> {
   var pairs = List<Pair>()
-  for index, line in text.lines() {
+
+  // A carriage return ends a line even by itself, or a comment would run on over the next pairs.
+  with_line_feeds = text.replace("\r\n", "\n").replace("\r", "\n")
+  for index, line in with_line_feeds.lines() {
     words = line.words().list()
     comment_start = words.find_where(word => word.starts_with("#")) else words.size
     if comment_start == 0 { continue }

@@ -18,7 +18,7 @@ test "a comment doesn't swallow the pairs after a carriage return" {
 }
 
 test "a bad line is refused with its number" {
-  expect parse_text("\n" + each("a", "a b c", "a # b")) fails BadLine {
+  expect parse_text(each("\n", "\r\n", "\r") + each("a", "a b c", "a # b")) fails BadLine {
     number: 2,
     problem: :not_two_names,
   }
