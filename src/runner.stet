@@ -83,6 +83,13 @@ type Run {
     }
   }
 
+  // A finding is final.
+  claim every method {
+    every probe, recorded in old @findings {
+      recorded is none or identical(@findings.get(probe), some(recorded))
+    }
+  }
+
 spec fn is_accounted_for(
   stage: Stage,
   is_next_up: Bool,
@@ -282,6 +289,10 @@ fn Run.next_to_launch(edit self) -> ProbeId? {
 fn Run.launch(edit self, probe: ProbeId) {
   proved require @next_up == probe and not @is_system_full
   claim if @is_system_full { last exec.start returned :failed(:too_many | :busy) }
+
+  // No process goes untracked, so the claims about attempts cover every one that's started.
+  claim exec.start.calls.size == 1
+  claim @attempts.has(probe) or last exec.start returned :failed(:too_many | :busy)
 
   // The processes that can't be the probe's own are just those that were there as it started. With
   // fewer it could hold its links for a stranger, and with more it could free them too soon.
