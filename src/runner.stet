@@ -171,6 +171,9 @@ pub fn run(
   claim never uses exec.start except [Run.launch]
   claim never uses Schedule.finish except [Run.handle_ending, Run.free_cleared]
 
+  // A list that's made after a probe has started could have the probe's own survivor in it.
+  claim never uses Earlier.list_now except [Run.launch]
+
   // A survivor is known by its process ID, which can't be used again unless it's reaped.
   claim never uses Exec.reap
 
