@@ -9,6 +9,18 @@
   safe reading: a probe's acknowledgements flow against it.
 - **Does "as many at once as it can" mean the largest possible set?** Finding that is NP-hard, and
   would reorder the list. Here probes start in the list's order until no other fits.
+- **Should a probe also reserve the way back?** Here it doesn't. If the routing sends its
+  acknowledgements over other links, another probe may be using those. Reserving both ways would run
+  fewer probes at once.
+- **Can traffic pass through a server?** Here any node forwards, so a server with links to two
+  switches can be taken for the way between them. A high cost on its links prevents that. The
+  topology could mark such nodes instead.
+- **Should results be saved as they come?** Here the report is printed at the end, so SIGKILL loses
+  all of it. So does Ctrl-C on `prober … | tee FILE`, which ends tee first, unless it's `tee -i`.
+- **May the prober kill leftover processes, or look into whose they are?** Here it does neither. So a
+  probe's helpers can outlast the run if their watcher is killed, and a stranger's daemon can hold a
+  killed probe's links (both below). Killing every leftover could kill that daemon, and telling them
+  apart needs access to /proc, or a cgroup for each probe.
 
 ## Rules that must always hold
 1. Two probes that are running at the same time never have a link in common.
@@ -29,7 +41,9 @@
 - Only the last 4 KB of a probe's output are kept, and its last line has to begin within them.
   Trailing blank lines are ignored. A nonzero exit is reported with the last line of its errors.
 - Processes that a probe leaves behind get the grace period to exit, while it keeps its links. If
-  they have to be killed, the probe has failed.
+  they have to be killed, the probe has failed. If its timeout comes first, it has timed out.
+- While the prober is suspended, as by Ctrl-Z, its probes run on and no timeout is enforced. One that
+  finishes meanwhile keeps its result, however long it took.
 - A probe can't use the terminal, so one that asks for a password fails.
 - If a process outlives SIGKILL, the run waits for it until a minute after the kill, or for as long
   as other probes are running. Then the probes that need its links are reported as failed, and its
@@ -38,8 +52,8 @@
 - If something kills the process that watches over a probe, the probe has failed. What it started
   isn't killed, and keeps its links as a process that outlives SIGKILL does.
 - A child that the prober already has when it starts, as after `server & exec prober`, holds no link.
-  A daemon that such a child leaves behind is only held against the probes that were running then,
-  and only if they're killed.
+  But if it leaves a daemon behind, and a probe that was running then is killed, the daemon keeps
+  that probe's links as a process that outlives SIGKILL does.
 - If the system has no room for another process, the probe starts after the next exit. That isn't
   counted as waiting for links. It fails only if no other probe is running.
 - After a signal, the probes that hadn't ended are reported as failed, with "interrupted", and the

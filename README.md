@@ -44,23 +44,23 @@ destination, it gets a path.
 
 **Links.** Two probes that have been started, and aren't known to have exited, never have a link in
 common. A probe that timed out or was killed keeps its links until the system lists no leftover
-process that could be its own.
+process that could be its own. The older ones, which can't be, are listed just before it starts.
 
-**Waiting.** The prober never waits for an exit while a probe could start, unless the system has
-just refused it a process. Between any two starts it attends to the running probes, which is when
-timeouts are enforced.
+**Waiting.** The prober never chooses to wait for an exit while a probe could start, unless the
+system refused its latest attempt to start one. Between any two starts it attends to the running
+probes, which is when timeouts are enforced.
 
 **Results.** Unless it's interrupted, the prober goes on until every probe has ended, or shares a
 link with one that's reported as possibly still running. Only such a probe is reported as held up by
 one that wouldn't exit. The report's table has one row for each pair, with that pair's result, and
 a throughput only if that's "measured". A probe's ending counts as measured only if it exited with 0
-and had nothing left to kill.
+and had nothing left to kill. Once a probe has a result, the rest of the probing can't change it.
 
 ### Where the proofs stop
 - They start from the topology and the pairs as they were read, and end at the table's cells. That
-  main hands the results to the report unchanged is only tested.
-- They take Stet's libraries and the system at their word on when a process has exited, how it
-  ended, and which processes are left over.
+  the results are handed to the report unchanged is only tested.
+- They take Stet's libraries and the system at their word on whether a process started, when it has
+  exited, how it ended, and which processes are left over.
 - They don't say that the program finishes, or that it never panics.
 
 ### Checked at run time
@@ -72,8 +72,9 @@ and had nothing left to kill.
   along with its helpers, and is gone before its links are used again. Simulated runs check at every
   step that no two share a link, on drawn networks and with faults injected. Thousands of real
   probes check it too, including some with helpers and one that outlives SIGKILL.
-- Which leftover processes are older than a probe, and so can't be its own. Also how soon one's exit
-  is noticed, and how long it's waited for.
+- That each probe keeps its own list of older processes. Also how soon a leftover process's exit is
+  noticed, and how long it's waited for.
+- That attending to the running probes doesn't hold up the next start.
 - That each line has its own probe's figure, path, waiting time and detail, including the node at
   which unreachable traffic ends up.
 - Reading the files and a probe's output, printing the table, the exit codes and stopping at a
