@@ -1,26 +1,9 @@
 # Notes
 
 ## Open questions
-- **What does "routing" hold?** SPEC.md doesn't say. Here each node forwards along the cheapest way
-  to the destination, unless the topology gives it a static route. Where two ways cost the same, it
-  takes the link that's listed first. A network that spreads traffic over equal ways (ECMP) may take
-  another, and two probes could then meet there. Such ways should be described as one link.
-- **Do two probes share a link if they cross it in opposite directions?** Here they do, which is the
-  safe reading: a probe's acknowledgements flow against it.
-- **Does "as many at once as it can" mean the largest possible set?** Finding that is NP-hard, and
-  would reorder the list. Here probes start in the list's order until no other fits.
-- **Should a probe also reserve the way back?** Here it doesn't. If the routing sends its
-  acknowledgements over other links, another probe may be using those. Reserving both ways would run
-  fewer probes at once.
 - **Can traffic pass through a server?** Here any node forwards, so a server with links to two
   switches can be taken for the way between them. A high cost on its links prevents that. The
   topology could mark such nodes instead.
-- **Should results be saved as they come?** Here the report is printed at the end, so SIGKILL loses
-  all of it. So does Ctrl-C on `prober … | tee FILE`, which ends tee first, unless it's `tee -i`.
-- **May the prober kill leftover processes, or look into whose they are?** Here it does neither. So a
-  probe's helpers can outlast the run if their watcher is killed, and a stranger's daemon can hold a
-  killed probe's links (both below). Killing every leftover could kill that daemon, and telling them
-  apart needs access to /proc, or a cgroup for each probe.
 
 ## Rules that must always hold
 1. Two probes that are running at the same time never have a link in common.
@@ -33,6 +16,12 @@
 6. I'm never given a throughput from a probe that didn't finish properly.
 
 ## Other rules
+- Routing is least cost plus static routes. Traffic isn't spread over ways that cost the same.
+- Two probes share a link even if they cross it in opposite directions.
+- Probes start in the list's order until no other fits, even if another order would run more at once.
+- Only the way from a probe's source to its destination is reserved, and not the way back.
+- The report is printed at the end, so SIGKILL loses all of it. So does Ctrl-C on
+  `prober … | tee FILE`, which ends tee first, unless it's `tee -i`.
 - A node's or a link's name is one word with no comma, and doesn't begin with `-`, `+` or `#`.
 - A mistake in either file, or a probe program that can't be found, is refused before any probe runs.
 - A line in the list of pairs ends with LF, CR LF or CR.
@@ -49,8 +38,10 @@
   as other probes are running. Then the probes that need its links are reported as failed, and its
   own line says that it may still be running. The system doesn't say which probe such a process came
   from, so it also holds the links of any other that was running then and was killed.
+- The prober neither kills leftover processes, which are those that no probe's watcher has any
+  longer, nor looks into whose they are. The next two rules follow from that.
 - If something kills the process that watches over a probe, the probe has failed. What it started
-  isn't killed, and keeps its links as a process that outlives SIGKILL does.
+  isn't killed, may outlast the run, and keeps its links as a process that outlives SIGKILL does.
 - A child that the prober already has when it starts, as after `server & exec prober`, holds no link.
   But if it leaves a daemon behind, and a probe that was running then is killed, the daemon keeps
   that probe's links as a process that outlives SIGKILL does.

@@ -35,6 +35,13 @@ this order, but one that's blocked doesn't hold up the rest.
 line. After `--timeout` (60s by default) it gets SIGTERM, and after `--grace` (2s) more, it and all
 that it started are killed.
 
+## Limits
+Two probes can still meet on a link that the prober didn't reserve, and both be reported as measured:
+- **Equal ways.** It reserves only the way that wins the tie. If your network spreads traffic over
+  ways that cost the same (ECMP), a probe may take another. Describe such ways as one link.
+- **The way back.** It reserves only the way from source to destination, in both directions. If a tie
+  or a static route sends the acknowledgements back over other links, another probe may be on those.
+
 ## How sure you can be
 ### Proved, for every input
 **Paths.** A path is a connected sequence of links from its source to its destination, with no link
