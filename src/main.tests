@@ -77,6 +77,10 @@ test "bad input is refused before any probe runs" with scenarios {
     expect run_command("{files} probe") == refusal("pairs.txt: line 2: there's no node named y")
     write_file("net.json", `{"nodes": ["a", "a"], "links": []}`)
     expect run_command("{files} probe") == refusal("net.json: two nodes are named a")
+    write_file("net.json", `{"nodes": ["a"], "servers": ["a", "ghost"], "links": []}`)
+    expect run_command("{files} probe") == refusal("net.json: there's no node named ghost")
+    write_file("net.json", `{"nodes": ["a", "nas"], "servers": ["nas", "a", "nas"], "links": []}`)
+    expect run_command("{files} probe") == refusal("net.json: the server nas is listed twice")
     expect not Exec.calls.any(words => words[0] == "probe")
   })
 }

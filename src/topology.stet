@@ -33,6 +33,8 @@ pub fn Link.other_end(self, node: NodeId) -> NodeId {
 pub type Topology {
   pub readonly nodes: List<Text> = [],
   pub readonly links: List<Link> = [],
+  // The nodes that send and receive, but pass nothing on.
+  pub readonly servers: Set<NodeId> = Set(),
   node_ids: Map<Text, NodeId> = Map(),
   link_ids: Map<Text, LinkId> = Map(),
   // The key is (at, destination).
@@ -42,7 +44,13 @@ pub type Topology {
   claim every key, id in @static_routes { id < @links.size and @links[id].touches(key.0) }
 
 // The file's own shape, which refers to nodes and links by name.
-data TopologyFile { nodes: List<Name>, links: List<LinkEntry>, routes: List<RouteEntry> = [] }
+data TopologyFile {
+  nodes: List<Name>,
+  servers: List<Text> = [],
+  links: List<LinkEntry>,
+  routes: List<RouteEntry> = [],
+}
+
 data LinkEntry { name: Name, between: (Text, Text), cost: Cost = 1 }
 data RouteEntry { at: Text, to: Text, via: Text }
 
@@ -50,6 +58,7 @@ TopologyFile is Json
 
 pub type Mistake =
   | repeated_node(Text)
+  | repeated_server(Text)
   | repeated_link(Text)
   | repeated_route(at: Text, to: Text)
   | unknown_node(Text)
@@ -62,6 +71,7 @@ pub Mistake is Shown {
   fn text(self) -> LogLine {
     match self {
       :repeated_node(name) => "two nodes are named {name}"
+      :repeated_server(name) => "the server {name} is listed twice"
       :repeated_link(name) => "two links are named {name}"
       :repeated_route(at, to) => "there are two routes at {at} to {to}"
       :unknown_node(name) => "there's no node named {name}"
@@ -78,6 +88,7 @@ pub fn parse(contents: [u8]) -> Topology {
   file = json.decode_strict<TopologyFile>(contents)
   var topology = Topology {}
   for name in file.nodes { topology.add_node(name) }
+  for name in file.servers { topology.add_server(name) }
   for entry in file.links { topology.add_link(entry) }
   for entry in file.routes { topology.add_route(entry) }
   topology
@@ -97,6 +108,12 @@ fn Topology.add_node(edit self, name: Name) {
   if @node_ids.has(name) { fail Mistake.repeated_node(name) }
   @node_ids[name] = @nodes.size
   @nodes.push(name)
+}
+
+fn Topology.add_server(edit self, name: Str) {
+  node = @node_named(name)
+  if @servers.has(node) { fail Mistake.repeated_server(name) }
+  @servers.add(node)
 }
 
 fn Topology.add_link(edit self, entry: LinkEntry) {

@@ -19,6 +19,16 @@ test "nodes, links and routes are numbered in the file's order" {
   expect topology.static_route(0, 1) is none
 }
 
+fn with_servers(servers: Str) -> Topology {
+  parse(`{"nodes": ["a", "b", "c"], "links": [], "servers": [` + servers + "]}")
+}
+
+test "the servers are just the nodes that are listed as such" {
+  expect with_servers(`"c", "a"`).servers.keys().sorted() == [0, 2]
+  expect with_servers("").servers.is_empty()
+  expect with_links(ab).servers.is_empty()
+}
+
 test "a name is one word that can't be taken for an option or a comment" {
   expect ["db-1.example", "10.0.0.1", "::1", "zürich"].all(name => is_name(name))
   name = each("", "-rf", "+x", "#1", "a b", "a,b", "a\nb", "a\u{1b}b")
@@ -33,6 +43,12 @@ test "a mistake in the nodes or links is refused" {
   expect with_links(`{"name": "x", "between": ["a", "b", "c"]}`) fails json.Error { .. }
   expect with_links(bc.replace("5", each("0", "-1", "4294967296"))) fails json.Error { .. }
   expect with_links(bc.replace("cost", "costs")) fails json.Error { .. }
+}
+
+test "a mistake in the servers is refused" {
+  expect with_servers(`"a", "z"`) fails Mistake.unknown_node("z")
+  expect with_servers(`"b", "a", "b"`) fails Mistake.repeated_server("b")
+  expect with_servers("1") fails json.Error { .. }
 }
 
 test "a mistake in a route is refused" {
