@@ -4,7 +4,12 @@ import ./topology { Topology }
 
 // The JSON for a network whose nodes have one-letter names. Each link is named for its two ends, as
 // in "ab", and has a cost. Each route is (at, to, via).
-pub fn network_json(nodes: Str, links: [(Text, Int)], routes: [(Text, Text, Text)] = []) -> Text {
+pub fn network_json(
+  nodes: Str,
+  links: [(Text, Int)],
+  routes: [(Text, Text, Text)] = [],
+  servers: Str = "",
+) -> Text {
   link_entries = links.map(((name, cost)) => {
     `{"name": "`
       + name
@@ -21,7 +26,9 @@ pub fn network_json(nodes: Str, links: [(Text, Int)], routes: [(Text, Text, Text
   })
 
   `{"nodes": `
-    + json.encode(nodes.char_list().map(c => "{c}"))
+    + names_json(nodes)
+    + `, "servers": `
+    + names_json(servers)
     + `, "links": [`
     + link_entries.join(", ")
     + `], "routes": [`
@@ -29,6 +36,13 @@ pub fn network_json(nodes: Str, links: [(Text, Int)], routes: [(Text, Text, Text
     + "]}"
 }
 
-pub fn network(nodes: Str, links: [(Text, Int)], routes: [(Text, Text, Text)] = []) -> Topology {
-  topology.parse(network_json(nodes, links, routes))
+fn names_json(letters: Str) -> Text { json.encode(letters.char_list().map(c => "{c}")) }
+
+pub fn network(
+  nodes: Str,
+  links: [(Text, Int)],
+  routes: [(Text, Text, Text)] = [],
+  servers: Str = "",
+) -> Topology {
+  topology.parse(network_json(nodes, links, routes, servers))
 }

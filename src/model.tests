@@ -12,7 +12,11 @@ pub data Cable { a: Node, b: Node, cost: SmallCost }
 pub type Wiring = List<(Cable, Node?)>
 
 // `fixed` maps (at, destination) to a cable.
-pub type Network { cables: List<Cable> = [], fixed: Map<(Int, Int), Int> = Map() }
+pub type Network {
+  cables: List<Cable> = [],
+  fixed: Map<(Int, Int), Int> = Map(),
+  servers: Set<Int> = Set(),
+}
 
 // Where a pair's traffic goes, by the names of links and nodes.
 pub type Journey = crosses(List<Text>) | stops_at(Text) | returns_to(Text)
@@ -20,8 +24,9 @@ pub type Journey = crosses(List<Text>) | stops_at(Text) | returns_to(Text)
 pub fn letter(node: Int) -> Text { letters[node..node + 1] }
 
 // Leaves out what a topology file can't have.
-pub fn Network.of(wiring: Wiring) -> Network {
+pub fn Network.of(wiring: Wiring, servers: [Node]) -> Network {
   var network = Network {}
+  for node in servers { network.servers.add(node) }
   for (cable, routed_to) in wiring {
     if cable.a == cable.b { continue }
     if routed_to is some(to) and to != cable.a and not network.fixed.has((cable.a, to)) {
@@ -39,30 +44,42 @@ fn Network.name(self, id: Int) -> Text { "{letter(@cables[id].a)}{letter(@cables
 pub fn Network.json(self) -> Text {
   links = List.filled_by(@cables.size, id => (@name(id), Int(@cables[id].cost)))
   routes = @fixed.map(((at, to), id) => (letter(at), letter(to), @name(id)))
-  network_json(letters, links, routes)
+  network_json(letters, links, routes, @servers.map(node => letter(node)).join(""))
 }
 
-pub fn Network.route(self, from: Int, to: Int) -> Journey {
+fn Network.far_end(self, id: Int, from: Int) -> Int { @cables[id].a + @cables[id].b - from }
+
+// The first listed cable that begins a cheapest way with no server between its ends.
+fn Network.best_cable(self, from: Int, to: Int) -> Int? {
+  // What the rest of the way costs, for traffic that has come into each node. A server's stays at
+  // `no_way`, unless the traffic is for it.
   no_way = 1000
-  var distance = List.filled_by(node_count, node => if node == to { 0 } else { no_way })
+  var rest = List.filled_by(node_count, node => if node == to { 0 } else { no_way })
   for _ in 0..node_count {
     for cable in @cables {
-      distance[cable.a] = min(distance[cable.a], distance[cable.b] + cable.cost)
-      distance[cable.b] = min(distance[cable.b], distance[cable.a] + cable.cost)
+      for (near, far) in [(cable.a, cable.b), (cable.b, cable.a)] {
+        if not @servers.has(near) { rest[near] = min(rest[near], rest[far] + cable.cost) }
+      }
     }
   }
 
+  List
+    .filled_by(@cables.size, id => id)
+    .filter(
+      id => (@cables[id].a == from or @cables[id].b == from) and rest[@far_end(id, from)] < no_way
+    )
+    .min_by(id => @cables[id].cost + rest[@far_end(id, from)])
+}
+
+pub fn Network.route(self, from: Int, to: Int) -> Journey {
   var crossed = List<Text>(), passed = List<Int>(), at = from
   while at != to {
     if passed.has(at) { return :returns_to(letter(at)) }
+    if at != from and @servers.has(at) { return :stops_at(letter(at)) }
     passed.push(at)
-    best = List
-      .filled_by(@cables.size, id => id)
-      .filter(id => distance[at] < no_way and (@cables[id].a == at or @cables[id].b == at))
-      .min_by(id => @cables[id].cost + distance[@cables[id].a + @cables[id].b - at])
-    id = (@fixed.get((at, to)) else best) else return :stops_at(letter(at))
+    id = (@fixed.get((at, to)) else @best_cable(at, to)) else return :stops_at(letter(at))
     crossed.push(@name(id))
-    at = @cables[id].a + @cables[id].b - at
+    at = @far_end(id, at)
   }
 
   :crosses(crossed)

@@ -22,6 +22,13 @@ pub fn find_routes(topology: Topology, pairs: [Pair]) -> List<Route> {
     if route is :path(path) { is_path(topology.links, pairs[i], path) }
   }
 
+  // No path has a server anywhere but at its two ends.
+  claim every i, route in result {
+    if route is :path(path) {
+      is_way(topology, pairs[i].source, path, pairs[i].destination)
+    }
+  }
+
   // The path is the one that traffic takes, and "unreachable" means that it never arrives.
   claim every i, route in result { is_routed(topology, pairs[i], route) }
 
@@ -154,6 +161,17 @@ spec fn leads_to(links: [Link], start: Int, path: [LinkId], end: Int) -> Bool {
   earlier = path[..path.size - 1]
   (link.b == end and leads_to(links, start, earlier, link.a))
     or (link.a == end and leads_to(links, start, earlier, link.b))
+}
+
+// Whether the links of `path` join up from `start` to `end`, with no server between those two.
+spec fn is_way(topology: Topology, start: Int, path: [LinkId], end: Int) -> Bool {
+  id = path.last() else return start == end
+  link = topology.links.get(id) else return false
+  from = if end == link.b { link.a } else { link.b }
+  earlier = path[..path.size - 1]
+  (end == link.a or end == link.b)
+    and (earlier.is_empty() or not topology.servers.has(from))
+    and is_way(topology, start, earlier, from)
 }
 
 spec fn has_no_repeats(path: [LinkId]) -> Bool {

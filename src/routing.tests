@@ -1,5 +1,5 @@
 import ./helpers { network }
-import ./model { Wiring, letter, node_count }
+import ./model { Node, Wiring, letter, node_count }
 
 // The names of the links from the first node of `ends` to the second, or why there are none.
 fn route_of(net: Topology, ends: Str) -> Text {
@@ -43,8 +43,9 @@ test "traffic that static routes send in a circle never arrives" {
   expect route_of(net, "cd") == "cd"
 }
 
-test "every pair's route matches a slow model" (wiring: Wiring) {
-  drawn = model.Network.of(wiring)
+test "every pair's route matches a slow model" (wiring: Wiring, servers: List<Node>) {
+  // A long list makes every node a server, so each network is also tried with none, and with few.
+  drawn = model.Network.of(wiring, servers.first_items(each(0, 2, servers.size)))
   net = topology.parse(drawn.json())
   pairs = List.filled_by(node_count * node_count, i => Pair {
     source: i / node_count,

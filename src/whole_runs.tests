@@ -158,8 +158,8 @@ fn expected_line(number: Int, request: Request, journey: Journey, start: Duratio
   "{request.names()} {cells.trim()}"
 }
 
-fn expect_run(wiring: Wiring, requests: [Request]) {
-  network = model.Network.of(wiring)
+fn expect_run(wiring: Wiring, servers: [Node], requests: [Request]) {
+  network = model.Network.of(wiring, servers)
   journeys = requests.map(request => network.route(request.from, request.to))
   var links_of = Map<Text, List<Text>>()
   for i, journey in journeys {
@@ -202,6 +202,9 @@ fn expect_run(wiring: Wiring, requests: [Request]) {
   for visit in visits { expect_timely_start(visit, visits) }
 }
 
+// With more servers than this, few pairs on the ring would have a probe to run.
+type FewServers = List<Node> where it.size <= 2
+
 // The nodes a to f in a ring, so that most drawn pairs have a path.
 fn ring() -> Wiring {
   List.filled_by(6, a => (Cable { a, b: (a + 1) % 6, cost: 2 }, none))
@@ -209,9 +212,10 @@ fn ring() -> Wiring {
 
 test "on any network, each line says what its own probe did, and no link is shared or left idle" (
   extra: Wiring,
+  servers: FewServers,
   requests: Requests,
 ) with scenarios {
-  expect_run(ring() + extra, requests)
+  expect_run(ring() + extra, servers, requests)
 }
 
 test "the same goes for a long list with each kind of probe" with scenarios {
@@ -223,5 +227,5 @@ test "the same goes for a long list with each kind of probe" with scenarios {
     behavior: Behavior.all[(i + i / 7) % 7],
   })
 
-  expect_run(ring() + circle, requests)
+  expect_run(ring() + circle, servers: [], requests)
 }
