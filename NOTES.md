@@ -1,9 +1,7 @@
 # Notes
 
 ## Open questions
-- **Can traffic pass through a server?** Here any node forwards, so a server with links to two
-  switches can be taken for the way between them. A high cost on its links prevents that. The
-  topology could mark such nodes instead.
+None.
 
 ## Rules that must always hold
 1. Two probes that are running at the same time never have a link in common.
@@ -14,6 +12,9 @@
    unreachable.
 5. No probe is left waiting for links while all of its links are free.
 6. I'm never given a throughput from a probe that didn't finish properly.
+7. No path has a server anywhere but at its two ends.
+8. A pair gets a path whenever some way avoids other servers and no static route is for its
+   destination.
 
 ## Other rules
 - Routing is least cost plus static routes. Traffic isn't spread over ways that cost the same.
@@ -27,6 +28,13 @@
 - A line in the list of pairs ends with LF, CR LF or CR.
 - A pair that's listed twice is two probes. A node can be paired with itself, which takes no link.
 - A destination is unreachable if static routes send its traffic in a circle.
+- Each entry in `servers` names one of `nodes`, and no name is there twice.
+- A server may have several links, and may be cabled straight to another. A static route at a server
+  steers only that server's own traffic.
+- A node that has no static route, and no way around the servers, has no route: `no route at a`.
+- If a static route sends traffic into a server that isn't its destination, it ends there, whatever
+  routes that server has: `no route at nas`. If that server is the pair's source, the detail is
+  `the routes loop back to a`.
 - Only the last 4 KB of a probe's output are kept, and its last line has to begin within them.
   Trailing blank lines are ignored. A nonzero exit is reported with the last line of its errors.
 - Processes that a probe leaves behind get the grace period to exit, while it keeps its links. If

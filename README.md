@@ -24,8 +24,14 @@ it's reading the files or working out the paths, they end it at once, with no re
 ## What you give it
 **The topology** is JSON, as in [example/network.json](example/network.json). A link carries traffic
 both ways, and its `cost` is 1 unless you set it. Each node sends traffic along the cheapest way to
-its destination, and breaks a tie by the link that's listed first. An entry in `routes`, which is
-optional, overrides that: `at` this node, traffic `to` that one leaves `via` this link.
+its destination that has no server between its ends, and breaks a tie by the first listed link that
+begins such a way. An entry in `routes`, which is optional, overrides that: `at` this node, traffic
+`to` that one leaves `via` this link.
+
+**List your servers** in the topology's `servers`, which is optional. A server sends and receives,
+but passes nothing on, even if a static route leads into it. Any node that isn't listed is taken to
+forward, so a server that's cabled to two switches could pass for a way between them. The prober
+would then reserve the wrong links, and report two probes that shared a real one as measured.
 
 **The pairs** are a source and a destination on each line, and `#` begins a comment. Probes start in
 this order, but one that's blocked doesn't hold up the rest.
@@ -45,9 +51,9 @@ Two probes can still meet on a link that the prober didn't reserve, and both be 
 ## How sure you can be
 ### Proved, for every input
 **Paths.** A path is a connected sequence of links from its source to its destination, with no link
-repeated, and it's the one that the routing above chooses. A pair is called unreachable only if its
-traffic would never arrive. If any links join the two nodes, and no static route is for that
-destination, it gets a path.
+repeated and no server anywhere but at its two ends, and it's the one that the routing above chooses.
+A pair is called unreachable only if its traffic would never arrive. If some way between the two
+nodes avoids other servers, and no static route is for that destination, it gets a path.
 
 **Links.** Two probes that have been started, and aren't known to have exited, never have a link in
 common. A probe that timed out or was killed keeps its links until the system lists no leftover

@@ -1,5 +1,5 @@
 // Works out which links a probe's traffic crosses. As in an IP network, each node chooses the next
-// link by the destination alone.
+// link by the destination alone. A server passes nothing on.
 part routing_proofs
 
 import graph
@@ -12,7 +12,7 @@ pub data Pair { source: NodeId, destination: NodeId }
 
 pub type Route = path(List<LinkId>) | unreachable(DeadEnd)
 
-// Why traffic never arrives: a node has no way on, or it comes back to this node.
+// Why traffic never arrives: a node has no way on for it, or it comes back to this node.
 pub type DeadEnd = no_route(NodeId) | loops_at(NodeId)
 
 // Returns the route of each pair, in order.
@@ -44,7 +44,7 @@ pub fn find_routes(topology: Topology, pairs: [Pair]) -> List<Route> {
     for i in indexes {
       invariant routes.size == pairs.size and are_right_so_far(topology, pairs, routes)
 
-      route = follow(topology.links, next_links, pairs[i])
+      route = follow(topology, next_links, pairs[i])
       prove pairs[i].destination == destination
       prove is_routed(topology, pairs[i], route)
       routes[i] = route
@@ -54,18 +54,22 @@ pub fn find_routes(topology: Topology, pairs: [Pair]) -> List<Route> {
   routes.map(route => route else panic("every pair is in a group"))
 }
 
+// Whether traffic for `destination` would end at `node` without arriving, if it were sent there.
+fn is_other_server(topology: Topology, node: NodeId, destination: NodeId) -> Bool {
+  node != destination and topology.is_server[node]
+}
+
 // Returns the cost of each node's cheapest way to `destination`, if it has one.
 fn least_costs(topology: Topology, destination: NodeId) -> List<Int?> {
   claim result.size == topology.nodes.size
-  claim are_least_costs(topology.links, destination, result)
+  claim are_least_costs(topology, destination, result)
 
-  ends: List<(Int, Int)> = topology.links.map(link => (link.a, link.b))
-  network = graph.Network.undirected(topology.nodes.size, ends)
+  (edges, edge_costs) = search_edges(topology, destination)
+  network = graph.Network.from_edges(topology.nodes.size, edges)
     else panic("a topology's links join its own nodes")
-  link_costs: List<u32> = topology.links.map(link => link.cost)
 
   // allow(slow-guard): the list of starts has one item.
-  cheapest = network.shortest_paths([destination], link_costs)
+  cheapest = network.shortest_paths([destination], edge_costs)
   costs = List.filled_by(topology.nodes.size, node => cheapest.cost(node))
 
   // The library's claims leave out that its sums stay in range, so the proof needs this test.
@@ -73,19 +77,41 @@ fn least_costs(topology: Topology, destination: NodeId) -> List<Int?> {
     panic("a cheapest way crosses no link twice")
   }
 
-  prove every id, link in topology.links {
-    link.a < costs.size and link.b < costs.size and is_no_shortcut(link, costs)
-  } by {
-    prove ends[id] == (Int(link.a), Int(link.b)) and link_costs[id] == link.cost
-  }
-
+  prove every link in topology.links { is_no_shortcut(topology, destination, link, costs) }
   prove every node, known in costs {
     if known is not none and node != destination {
-      any link in topology.links { begins_cheapest_way(link, costs, node) }
+      any link in topology.links {
+        begins_cheapest_way(topology, destination, link, costs, node)
+      }
     }
   }
 
   costs
+}
+
+// Returns the edges of a search that spreads out from `destination`, and the cost of each. They
+// lead to other servers, whose own traffic needs a way too, but not on from them.
+fn search_edges(topology: Topology, destination: NodeId) -> (List<(Int, Int)>, List<u32>) {
+  claim are_search_edges(topology, destination, result.0, result.1, among: topology.links.size)
+
+  var edges = List<(Int, Int)>(), costs = List<u32>()
+  edges.reserve(2 * topology.links.size)
+  costs.reserve(2 * topology.links.size)
+  for id, link in topology.links {
+    invariant are_search_edges(topology, destination, edges, costs, among: id)
+
+    if not is_other_server(topology, link.a, destination) {
+      edges.push((link.a, link.b))
+      costs.push(link.cost)
+    }
+
+    if not is_other_server(topology, link.b, destination) {
+      edges.push((link.b, link.a))
+      costs.push(link.cost)
+    }
+  }
+
+  (edges, costs)
 }
 
 // Returns the link on which each node sends traffic for `destination`: its static route if it has
@@ -103,22 +129,30 @@ fn forwarding_table(topology: Topology, destination: NodeId, costs: [Int?]) -> L
     }
 
     (some(from_a), some(from_b)) = (costs[link.a], costs[link.b]) else continue
-    if next_links[link.a] is none and from_a - from_b == link.cost { next_links[link.a] = id }
-    if next_links[link.b] is none and from_b - from_a == link.cost { next_links[link.b] = id }
+    if (from_a - from_b).abs() != link.cost { continue }
+    (at, next) = if from_a > from_b { (link.a, link.b) } else { (link.b, link.a) }
+
+    // A way through a server doesn't count, even if it costs the same as one that does.
+    if next_links[at] is none and not is_other_server(topology, next, destination) {
+      next_links[at] = id
+    }
   }
 
   next_links
 }
 
 // Follows a forwarding table from the pair's source.
-fn follow(links: [Link], next_links: [LinkId?], pair: Pair) -> Route {
-  proved require is_table(links, next_links)
-  claim if result is :path(path) { is_path(links, pair, path) }
-  claim follows(links, next_links, pair, result)
+fn follow(topology: Topology, next_links: [LinkId?], pair: Pair) -> Route {
+  proved require is_table(topology.links, next_links)
+  claim if result is :path(path) { is_path(topology.links, pair, path) }
+  claim follows(topology, next_links, pair, result)
 
+  links = topology.links
   var path = List<LinkId>(), at = pair.source, visited = Set.of([pair.source])
   while at != pair.destination {
     invariant leads_to(links, pair.source, path, at)
+    invariant is_way(topology, pair.source, path, at)
+    invariant path.is_empty() or may_enter(topology, pair.destination, at)
     invariant visited.has(at)
     invariant every id in path {
       id < links.size and visited.has(links[id].a) and visited.has(links[id].b)
@@ -127,18 +161,26 @@ fn follow(links: [Link], next_links: [LinkId?], pair: Pair) -> Route {
     invariant has_no_repeats(path)
     invariant is_trail(links, next_links, pair.source, path, at)
     invariant every node in visited {
-      node == at or (node != pair.destination and stays_in(links, next_links, node, visited))
+      node == at
+        or (node != pair.destination
+          and stays_in(topology, pair.destination, next_links, node, visited))
     }
 
     id = next_links[at] else {
-      proof never_arrives_from(links, next_links, visited, pair)
+      proof never_arrives_from(topology, next_links, visited, pair)
       return :unreachable(:no_route(at))
     }
 
     at = links[id].other_end(at)
     if visited.has(at) {
-      proof never_arrives_from(links, next_links, visited, pair)
+      proof never_arrives_from(topology, next_links, visited, pair)
       return :unreachable(:loops_at(at))
+    }
+
+    // Only a static route leads here. The server's own entry in the table is for its own traffic.
+    if is_other_server(topology, at, pair.destination) {
+      proof never_arrives_from(topology, next_links, visited, pair)
+      return :unreachable(:no_route(at))
     }
 
     visited.add(at)
@@ -170,7 +212,7 @@ spec fn is_way(topology: Topology, start: Int, path: [LinkId], end: Int) -> Bool
   from = if end == link.b { link.a } else { link.b }
   earlier = path[..path.size - 1]
   (end == link.a or end == link.b)
-    and (earlier.is_empty() or not topology.servers.has(from))
+    and (earlier.is_empty() or topology.is_server.get(from) != true)
     and is_way(topology, start, earlier, from)
 }
 
@@ -191,41 +233,55 @@ spec fn is_table(links: [Link], next_links: [LinkId?]) -> Bool {
 pub spec fn is_routed(topology: Topology, pair: Pair, route: Route) -> Bool {
   any costs: List<Int?> {
     any next_links: List<LinkId?> {
-      are_least_costs(topology.links, pair.destination, costs)
+      are_least_costs(topology, pair.destination, costs)
         and is_routing(topology, pair.destination, costs, next_links)
-        and follows(topology.links, next_links, pair, route)
+        and follows(topology, next_links, pair, route)
     }
   }
 }
 
+// Whether a way to `destination` may lead into `node`.
+spec fn may_enter(topology: Topology, destination: NodeId, node: Int) -> Bool {
+  node == destination or topology.is_server.get(node) != true
+}
+
 // Whether `costs` solves Bellman's equations: no link offers a cheaper way, and some link gives
 // each node its cost.
-spec fn are_least_costs(links: [Link], destination: Int, costs: [Int?]) -> Bool {
-  0 <= destination < costs.size
+spec fn are_least_costs(topology: Topology, destination: NodeId, costs: [Int?]) -> Bool {
+  destination < costs.size
     and costs[destination] == 0
-    and (every link in links {
-      link.a < costs.size and link.b < costs.size and is_no_shortcut(link, costs)
-    })
+    and (every link in topology.links { is_no_shortcut(topology, destination, link, costs) })
     and every node, known in costs {
       if known is some(cost) {
         cost >= 0
-          and (node == destination or any link in links { begins_cheapest_way(link, costs, node) })
+          and (node == destination or any link in topology.links {
+            begins_cheapest_way(topology, destination, link, costs, node)
+          })
       }
     }
 }
 
 // Whether crossing the link would give neither of its ends a cheaper way, or its first one.
-spec fn is_no_shortcut(link: Link, costs: [Int?]) -> Bool {
-  match (costs.get(link.a), costs.get(link.b)) {
-    (some(some(a)), some(some(b))) => a <= link.cost + b and b <= link.cost + a
-    (some(none), some(none)) => true
-    else => false
-  }
+spec fn is_no_shortcut(topology: Topology, destination: NodeId, link: Link, costs: [Int?]) -> Bool {
+  (some(from_a), some(from_b)) = (costs.get(link.a), costs.get(link.b)) else return false
+  (if from_b is some(b) and may_enter(topology, destination, link.b) {
+    from_a is some(a) and a <= link.cost + b
+  })
+    and (if from_a is some(a) and may_enter(topology, destination, link.a) {
+      from_b is some(b) and b <= link.cost + a
+    })
 }
 
-spec fn begins_cheapest_way(link: Link, costs: [Int?], at: Int) -> Bool {
+spec fn begins_cheapest_way(
+  topology: Topology,
+  destination: NodeId,
+  link: Link,
+  costs: [Int?],
+  at: Int,
+) -> Bool {
   (some(some(a)), some(some(b))) = (costs.get(link.a), costs.get(link.b)) else return false
-  (at == link.a and a == link.cost + b) or (at == link.b and b == link.cost + a)
+  (at == link.a and may_enter(topology, destination, link.b) and a == link.cost + b)
+    or (at == link.b and may_enter(topology, destination, link.a) and b == link.cost + a)
 }
 
 spec fn is_routing(
@@ -252,20 +308,21 @@ spec fn is_choice(
   if topology.static_routes.get((at, destination)) is some(fixed) { return next == fixed }
   links = topology.links
   is_cheapest = if next is some(id) {
-    id < links.size and begins_cheapest_way(links[id], costs, at)
+    id < links.size and begins_cheapest_way(topology, destination, links[id], costs, at)
   }
 
   is_cheapest and every id, link in links {
-    id >= (next else among) or not begins_cheapest_way(link, costs, at)
+    id >= (next else among) or not begins_cheapest_way(topology, destination, link, costs, at)
   }
 }
 
 // Whether a path is the one that the table gives, and unreachable traffic would never arrive.
-spec fn follows(links: [Link], next_links: [LinkId?], pair: Pair, route: Route) -> Bool {
+spec fn follows(topology: Topology, next_links: [LinkId?], pair: Pair, route: Route) -> Bool {
   match route {
-    :path(path) => is_trail(links, next_links, pair.source, path, pair.destination)
+    :path(path) => is_trail(topology.links, next_links, pair.source, path, pair.destination)
+      and is_way(topology, pair.source, path, pair.destination)
     :unreachable(_) => every hops: Int {
-      not arrives(links, next_links, pair.source, pair.destination, hops)
+      not arrives(topology, next_links, pair.source, pair.destination, hops)
     }
   }
 }
@@ -296,16 +353,17 @@ spec fn is_trail(
 
 // Whether traffic gets from `at` to `destination` within this many hops.
 spec fn arrives(
-  links: [Link],
+  topology: Topology,
   next_links: [LinkId?],
   at: Int,
-  destination: Int,
+  destination: NodeId,
   hops: Int,
 ) -> Bool {
   decreases hops
 
   at == destination
     or (hops > 0
-      and next_node(links, next_links, at) is some(next)
-      and arrives(links, next_links, next, destination, hops - 1))
+      and next_node(topology.links, next_links, at) is some(next)
+      and may_enter(topology, destination, next)
+      and arrives(topology, next_links, next, destination, hops - 1))
 }

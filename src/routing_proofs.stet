@@ -1,7 +1,8 @@
 // The lemmas behind the claims in routing.stet.
 part of routing
 
-// Only a static route can keep traffic from a destination that some way leads to.
+// Only a static route can keep traffic from a destination that some way leads to, around any
+// servers.
 pub proof fn connected_pair_gets_a_path(
   topology: Topology,
   pair: Pair,
@@ -9,35 +10,42 @@ pub proof fn connected_pair_gets_a_path(
   way: [LinkId],
 ) {
   require is_routed(topology, pair, route)
-  require leads_to(topology.links, pair.source, way, pair.destination)
+  require is_way(topology, pair.source, way, pair.destination)
   require every key, _ in topology.static_routes { key.1 != pair.destination }
   claim route is :path(_)
 
   prove every costs: List<Int?> {
     every next_links: List<LinkId?> {
-      if are_least_costs(topology.links, pair.destination, costs)
+      if are_least_costs(topology, pair.destination, costs)
           and is_routing(topology, pair.destination, costs, next_links) {
         costs.get(pair.source) is some(some(cost))
-          and arrives(topology.links, next_links, pair.source, pair.destination, cost)
+          and arrives(topology, next_links, pair.source, pair.destination, cost)
       }
     }
   } by {
-    start_has_a_cost(topology.links, costs, pair.source, way, pair.destination)
+    start_has_a_cost(topology, pair.destination, costs, pair.source, way, pair.destination)
     if costs.get(pair.source) is some(some(cost)) {
       arrives_within_its_cost(topology, pair.destination, costs, next_links, pair.source, cost)
     }
   }
 }
 
-proof fn start_has_a_cost(links: [Link], costs: [Int?], start: Int, way: [LinkId], end: Int) {
-  require every link in links { is_no_shortcut(link, costs) }
-  require leads_to(links, start, way, end), costs.get(end) is some(some(_))
+proof fn start_has_a_cost(
+  topology: Topology,
+  destination: NodeId,
+  costs: [Int?],
+  start: Int,
+  way: [LinkId],
+  end: Int,
+) {
+  require every link in topology.links { is_no_shortcut(topology, destination, link, costs) }
+  require is_way(topology, start, way, end), costs.get(end) is some(some(_))
+  require way.is_empty() or may_enter(topology, destination, end)
   claim costs.get(start) is some(some(_))
 
-  if way.last() is some(id) and links.get(id) is some(link) {
-    earlier = way[..way.size - 1]
-    from = if link.b == end and leads_to(links, start, earlier, link.a) { link.a } else { link.b }
-    start_has_a_cost(links, costs, start, earlier, from)
+  if way.last() is some(id) and topology.links.get(id) is some(link) {
+    from = if end == link.b { link.a } else { link.b }
+    start_has_a_cost(topology, destination, costs, start, way[..way.size - 1], from)
   }
 }
 
@@ -50,11 +58,11 @@ proof fn arrives_within_its_cost(
   at: Int,
   hops: Int,
 ) {
-  require are_least_costs(topology.links, destination, costs)
+  require are_least_costs(topology, destination, costs)
   require is_routing(topology, destination, costs, next_links)
   require every key, _ in topology.static_routes { key.1 != destination }
   require costs.get(at) is some(some(cost)) and cost <= hops
-  claim arrives(topology.links, next_links, at, destination, hops)
+  claim arrives(topology, next_links, at, destination, hops)
   decreases hops
 
   if at != destination and next_node(topology.links, next_links, at) is some(next) {
@@ -62,8 +70,51 @@ proof fn arrives_within_its_cost(
   }
 }
 
-spec fn stays_in(links: [Link], next_links: [LinkId?], node: Int, nodes: Set<NodeId>) -> Bool {
-  if next_node(links, next_links, node) is some(next) { nodes.has(next) }
+// Whether each edge runs along a link, from an end that traffic may enter, and the first `among`
+// links have all such edges.
+spec fn are_search_edges(
+  topology: Topology,
+  destination: NodeId,
+  edges: [(Int, Int)],
+  costs: [u32],
+  among: Int,
+) -> Bool {
+  costs.size == edges.size
+    and (every e, edge in edges {
+      may_enter(topology, destination, edge.0) and any link in topology.links {
+        costs[e] == link.cost
+          and ((edge.0 == link.a and edge.1 == link.b) or (edge.0 == link.b and edge.1 == link.a))
+      }
+    })
+    and every id, link in topology.links {
+      if id < among {
+        (if may_enter(topology, destination, link.a) {
+          has_edge(edges, costs, link.a, link.b, link.cost)
+        })
+          and (if may_enter(topology, destination, link.b) {
+            has_edge(edges, costs, link.b, link.a, link.cost)
+          })
+      }
+    }
+}
+
+spec fn has_edge(edges: [(Int, Int)], costs: [u32], from: Int, to: Int, cost: Int) -> Bool {
+  any e, edge in edges {
+    edge.0 == from and edge.1 == to and e < costs.size and costs[e] == cost
+  }
+}
+
+spec fn stays_in(
+  topology: Topology,
+  destination: NodeId,
+  next_links: [LinkId?],
+  node: Int,
+  nodes: Set<NodeId>,
+) -> Bool {
+  if next_node(topology.links, next_links, node) is some(next)
+      and may_enter(topology, destination, next) {
+    nodes.has(next)
+  }
 }
 
 spec fn are_right_so_far(topology: Topology, pairs: [Pair], routes: [Route?]) -> Bool {
@@ -76,22 +127,27 @@ spec fn are_right_so_far(topology: Topology, pairs: [Pair], routes: [Route?]) ->
   }
 }
 
-// Traffic never leaves a set of nodes that only forward to each other.
-proof fn never_arrives_from(links: [Link], next_links: [LinkId?], trap: Set<NodeId>, pair: Pair) {
+// Traffic never leaves a set of nodes that only forward to each other, or into a server.
+proof fn never_arrives_from(
+  topology: Topology,
+  next_links: [LinkId?],
+  trap: Set<NodeId>,
+  pair: Pair,
+) {
   require trap.has(pair.source)
   require every node in trap {
-    node != pair.destination and stays_in(links, next_links, node, trap)
+    node != pair.destination and stays_in(topology, pair.destination, next_links, node, trap)
   }
 
   claim every hops: Int {
-    not arrives(links, next_links, pair.source, pair.destination, hops)
+    not arrives(topology, next_links, pair.source, pair.destination, hops)
   } by {
-    stays_trapped(links, next_links, trap, pair.source, pair.destination, hops)
+    stays_trapped(topology, next_links, trap, pair.source, pair.destination, hops)
   }
 }
 
 proof fn stays_trapped(
-  links: [Link],
+  topology: Topology,
   next_links: [LinkId?],
   trap: Set<NodeId>,
   at: NodeId,
@@ -100,13 +156,15 @@ proof fn stays_trapped(
 ) {
   require trap.has(at)
   require every node in trap {
-    node != destination and stays_in(links, next_links, node, trap)
+    node != destination and stays_in(topology, destination, next_links, node, trap)
   }
 
-  claim not arrives(links, next_links, at, destination, hops)
+  claim not arrives(topology, next_links, at, destination, hops)
   decreases hops
 
-  if hops > 0 and next_node(links, next_links, at) is some(next) {
-    stays_trapped(links, next_links, trap, next, destination, hops - 1)
+  if hops > 0
+      and next_node(topology.links, next_links, at) is some(next)
+      and may_enter(topology, destination, next) {
+    stays_trapped(topology, next_links, trap, next, destination, hops - 1)
   }
 }

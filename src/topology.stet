@@ -33,13 +33,14 @@ pub fn Link.other_end(self, node: NodeId) -> NodeId {
 pub type Topology {
   pub readonly nodes: List<Text> = [],
   pub readonly links: List<Link> = [],
-  // The nodes that send and receive, but pass nothing on.
-  pub readonly servers: Set<NodeId> = Set(),
+  // For each node, whether it only sends and receives, and passes nothing on.
+  pub readonly is_server: List<Bool> = [],
   node_ids: Map<Text, NodeId> = Map(),
   link_ids: Map<Text, LinkId> = Map(),
   // The key is (at, destination).
   pub readonly static_routes: Map<(NodeId, NodeId), LinkId> = Map(),
 }
+  claim @is_server.size == @nodes.size
   claim every _, id in @link_ids { id < @links.size }
   claim every key, id in @static_routes { id < @links.size and @links[id].touches(key.0) }
 
@@ -108,12 +109,13 @@ fn Topology.add_node(edit self, name: Name) {
   if @node_ids.has(name) { fail Mistake.repeated_node(name) }
   @node_ids[name] = @nodes.size
   @nodes.push(name)
+  @is_server.push(false)
 }
 
 fn Topology.add_server(edit self, name: Str) {
   node = @node_named(name)
-  if @servers.has(node) { fail Mistake.repeated_server(name) }
-  @servers.add(node)
+  if @is_server[node] { fail Mistake.repeated_server(name) }
+  @is_server[node] = true
 }
 
 fn Topology.add_link(edit self, entry: LinkEntry) {

@@ -24,9 +24,9 @@ fn with_servers(servers: Str) -> Topology {
 }
 
 test "the servers are just the nodes that are listed as such" {
-  expect with_servers(`"c", "a"`).servers.keys().sorted() == [0, 2]
-  expect with_servers("").servers.is_empty()
-  expect with_links(ab).servers.is_empty()
+  expect with_servers(`"c", "a"`).is_server == [true, false, true]
+  expect with_servers("").is_server == [false, false, false]
+  expect with_links(ab).is_server == [false, false, false]
 }
 
 test "a name is one word that can't be taken for an option or a comment" {
