@@ -31,6 +31,12 @@ test "each node breaks a tie by the order of the links" {
   expect route_of(network("abcd", square), "da") == "cd ac"
 }
 
+test "a tie doesn't go to a link that leads through a server" {
+  net = network("abcd", square, servers: each("b", "abd"))
+  expect route_of(net, "ad") == "ac cd"
+  expect route_of(net, "da") == "cd ac"
+}
+
 test "a static route applies to all traffic for its destination that reaches its node" {
   net = network("abcdz", square + [("za", 1)], [("a", "d", "ac")])
   expect route_of(net, "zd") == "za ac cd"

@@ -68,3 +68,93 @@ test "with no list of servers, or an empty one, every node forwards" with scenar
       """,
   }
 }
+
+// The report's lines after its headings, with single spaces.
+fn rows(result: CommandResult) -> List<Text> {
+  result.stdout.lines()[1..].map(line => line.words().list().join(" "))
+}
+
+test "a server with several links still sends and receives" with scenarios {
+  result = probe([fabric, fabric_servers], "a c\nnas b\nnas nas")
+  expect result.exit_code == 0
+  expect rows(result) == [
+    "a c measured 940 0.000 a-up,s1,s2,c-up",
+    "nas b measured 940 0.000 nas1,b-up",
+    "nas nas measured 940 0.000 -",
+  ]
+}
+
+test "nodes that only a server joins have no route to each other" with scenarios {
+  halves = """
+    "nodes": ["a", "c", "nas", "west", "east"],
+    "servers": ["nas"],
+    "links": [
+      \{"name": "a-up", "between": ["a", "west"]},
+      \{"name": "c-up", "between": ["c", "east"]},
+      \{"name": "nas1", "between": ["nas", "west"]},
+      \{"name": "nas2", "between": ["nas", "east"]}
+    ]
+    """
+  result = probe([halves], "a c\na nas\nnas c\neast west")
+  expect result.exit_code == 1
+  expect rows(result) == [
+    "a c unreachable - 0.000 - no route at a",
+    "a nas measured 940 0.000 a-up,nas1",
+    "nas c measured 940 0.000 nas2,c-up",
+    "east west unreachable - 0.000 - no route at east",
+  ]
+}
+
+test "a cable between servers carries only their own traffic, however cheap it is" with scenarios {
+  chain = """
+    "nodes": ["a", "b", "c", "nas", "west", "east"],
+    "servers": ["a", "b", "c", "nas"],
+    "links": [
+      \{"name": "ab", "between": ["a", "b"]},
+      \{"name": "bc", "between": ["b", "c"]},
+      \{"name": "a-up", "between": ["a", "west"]},
+      \{"name": "c-up", "between": ["c", "east"]},
+      \{"name": "nas1", "between": ["nas", "west"]},
+      \{"name": "nas2", "between": ["nas", "east"]},
+      \{"name": "trunk", "between": ["west", "east"], "cost": 10}
+    ]
+    """
+  result = probe([chain], "a c\nb c\nb a\nb nas")
+  expect result.exit_code == 1
+  expect rows(result) == [
+    "a c measured 940 0.000 a-up,trunk,c-up",
+    "b c measured 940 0.000 bc",
+    "b a measured 940 0.000 ab",
+    "b nas unreachable - 0.000 - no route at b",
+  ]
+}
+
+test "a static route at a server steers only its own traffic" with scenarios {
+  routes = """
+    "routes": [
+      \{"at": "leaf1", "to": "d", "via": "nas1"},
+      \{"at": "nas", "to": "d", "via": "nas2"}
+    ]
+    """
+  result = probe([fabric, fabric_servers, routes], "a d\nnas d")
+  expect result.exit_code == 1
+  expect rows(result)
+    == ["a d unreachable - 0.000 - no route at nas", "nas d measured 940 0.000 nas2,s2,s3,d-up"]
+}
+
+test "a static route into a server is a loop only for that server's own traffic" with scenarios {
+  routes = """
+    "routes": [
+      \{"at": "leaf1", "to": "c", "via": "a-up"},
+      \{"at": "leaf2", "to": "nas", "via": "s2"},
+      \{"at": "spine", "to": "nas", "via": "s1"}
+    ]
+    """
+  result = probe([fabric, fabric_servers, routes], "a c\nb c\nc nas")
+  expect result.exit_code == 1
+  expect rows(result) == [
+    "a c unreachable - 0.000 - the routes loop back to a",
+    "b c unreachable - 0.000 - no route at a",
+    "c nas measured 940 0.000 c-up,s2,s1,nas1",
+  ]
+}
