@@ -1,5 +1,6 @@
 {
   "nodes": ["west", "east", "relay", "web1", "web2", "db1", "db2", "backup", "lab"],
+  "servers": ["web1", "web2", "db1", "db2", "backup", "lab"],
   "links": [
     {"name": "web1-up", "between": ["web1", "west"]},
     {"name": "web2-up", "between": ["web2", "west"]},
