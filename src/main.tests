@@ -249,23 +249,33 @@ const crowd: List<Request> = [
   Request { from: :a, to: :e, behavior: :quick },
 ]
 
+test "killing the prober kills its probes at once, even in their grace period" with scenarios {
+  with_probes(crowd, () => {
+    process = start_command("{files} --timeout 10s probe")
+    scenarios.wait(each(500ms, 11s))
+    expect still_running(Exec.calls.size).size == 2
+    process.signal(:kill)
+    expect process.wait_for_exit(1ms) == 137
+    expect still_running(Exec.calls.size).is_empty()
+  })
+}
+
 test "whatever fails, no two processes share a link, and each pair is reported once"
     with scenarios {
+  // A simulated process that's made to hang can outlast SIGKILL, and even a power cut, as no real
+  // one would. So hangs and kills are tried in separate runs.
+  left_out: List<sim.FaultKind> = if each(true, false) { [:slow] } else { [:crash, :power_loss] }
   with_probes(crowd, () => {
     result = always(
       () => most_on_one_link(Exec.calls.size) <= 1,
-      () => { simulate(() => run_command("{files} --timeout 10s probe")) },
+      () => {
+        simulate(except: left_out, () => run_command("{files} --timeout 10s probe"))
+      },
     )
 
-    // If the prober was killed, there can be no report, and its probes were killed with it. One
-    // that the simulation has made hang may not end until the hang does.
-    if result.exit_code == 137 {
-      for probe in still_running(Exec.calls.size) { expect probe.wait_for_exit(3h) == 137 }
-      return
-    }
-
-    // However else the prober ended, it left no probe running.
-    expect most_on_one_link(Exec.calls.size) == 0
+    // However the prober ended, it left no probe running.
+    expect still_running(Exec.calls.size).is_empty()
+    if result.exit_code == 137 { return }  // It was killed, so there can be no report.
 
     // SIGTERM, or a failure to read the files or to find the program, can end it before it begins.
     if result.exit_code == 2 or (result.exit_code == 143 and result.stdout == "") {
