@@ -1,7 +1,9 @@
 # Notes
 
 ## Open questions
-None.
+- **Does rule 9 cover a probe whose watcher was killed?** Here it doesn't. A separate process watches
+  over each probe, and is what kills it when the prober dies. If that's killed first, or together with
+  the prober, the probe's helpers are leftover processes, which the prober doesn't kill.
 
 ## Rules that must always hold
 1. Two probes that are running at the same time never have a link in common.
@@ -15,6 +17,8 @@ None.
 7. No path has a server anywhere but at its two ends.
 8. A pair gets a path whenever some way avoids other servers and no static route is for its
    destination.
+9. Killing the prober leaves none of its probes running. If it gets SIGKILL, they and their helpers
+   die with it at once, even those that ignore SIGTERM or have left their process group.
 
 ## Other rules
 - Routing is least cost plus static routes. Traffic isn't spread over ways that cost the same.

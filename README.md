@@ -21,6 +21,10 @@ It exits with 0 if every pair was measured, 1 if not, 2 if it couldn't begin, an
 couldn't be written. Ctrl-C, SIGTERM or SIGHUP stops the probes, and still prints the report. While
 it's reading the files or working out the paths, they end it at once, with no report.
 
+SIGKILL loses the report, but the probes and their helpers die with the prober at once, so it's safe
+to start again straight away. Kill only the prober or its process group: each probe has a watcher
+process that runs the same file, and if that's killed too, the probe's helpers run on.
+
 ## What you give it
 **The topology** is JSON, as in [example/network.json](example/network.json). A link carries traffic
 both ways, and its `cost` is 1 unless you set it. Each node sends traffic along the cheapest way to
@@ -85,6 +89,8 @@ and had nothing left to kill. Once a probe has a result, the rest of the probing
   along with its helpers, and is gone before its links are used again. Simulated runs check at every
   step that no two share a link, on drawn networks and with faults injected. Thousands of real
   probes check it too, including some with helpers and one that outlives SIGKILL.
+- That the probes and their helpers die when the prober gets SIGKILL. Real ones check it, with helpers
+  that ignore SIGTERM and have left their process group.
 - That each probe keeps its own list of older processes. Also how soon a leftover process's exit is
   noticed, and how long it's waited for.
 - That attending to the running probes doesn't hold up the next start.
