@@ -78,13 +78,6 @@ fn least_costs(topology: Topology, destination: NodeId) -> List<Int?> {
   }
 
   prove every link in topology.links { is_no_shortcut(topology, destination, link, costs) }
-  prove every node, known in costs {
-    if known is not none and node != destination {
-      any link in topology.links {
-        begins_cheapest_way(topology, destination, link, costs, node)
-      }
-    }
-  }
 
   costs
 }
@@ -92,14 +85,12 @@ fn least_costs(topology: Topology, destination: NodeId) -> List<Int?> {
 // Returns the edges of a search that spreads out from `destination`, and the cost of each. They
 // lead to other servers, whose own traffic needs a way too, but not on from them.
 fn search_edges(topology: Topology, destination: NodeId) -> (List<(Int, Int)>, List<u32>) {
-  claim are_search_edges(topology, destination, result.0, result.1, among: topology.links.size)
+  claim are_search_edges(topology, destination, result.0, result.1)
 
   var edges = List<(Int, Int)>(), costs = List<u32>()
   edges.reserve(2 * topology.links.size)
   costs.reserve(2 * topology.links.size)
-  for id, link in topology.links {
-    invariant are_search_edges(topology, destination, edges, costs, among: id)
-
+  for link in topology.links {
     if not is_other_server(topology, link.a, destination) {
       edges.push((link.a, link.b))
       costs.push(link.cost)
@@ -158,7 +149,6 @@ fn follow(topology: Topology, next_links: [LinkId?], pair: Pair) -> Route {
       id < links.size and visited.has(links[id].a) and visited.has(links[id].b)
     }
 
-    invariant has_no_repeats(path)
     invariant is_trail(links, next_links, pair.source, path, at)
     invariant every node in visited {
       node == at

@@ -70,14 +70,13 @@ proof fn arrives_within_its_cost(
   }
 }
 
-// Whether each edge runs along a link, from an end that traffic may enter, and the first `among`
-// links have all such edges.
+// Whether each edge runs along a link, from an end that traffic may enter, and the links have
+// all such edges.
 spec fn are_search_edges(
   topology: Topology,
   destination: NodeId,
   edges: [(Int, Int)],
   costs: [u32],
-  among: Int,
 ) -> Bool {
   costs.size == edges.size
     and (every e, edge in edges {
@@ -86,15 +85,13 @@ spec fn are_search_edges(
           and ((edge.0 == link.a and edge.1 == link.b) or (edge.0 == link.b and edge.1 == link.a))
       }
     })
-    and every id, link in topology.links {
-      if id < among {
-        (if may_enter(topology, destination, link.a) {
-          has_edge(edges, costs, link.a, link.b, link.cost)
+    and every link in topology.links {
+      (if may_enter(topology, destination, link.a) {
+        has_edge(edges, costs, link.a, link.b, link.cost)
+      })
+        and (if may_enter(topology, destination, link.b) {
+          has_edge(edges, costs, link.b, link.a, link.cost)
         })
-          and (if may_enter(topology, destination, link.b) {
-            has_edge(edges, costs, link.b, link.a, link.cost)
-          })
-      }
     }
 }
 

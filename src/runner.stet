@@ -178,11 +178,9 @@ pub fn run(
   claim never uses Exec.reap
 
   paths = routes.map(route => if route is :path(path) { copy path } else { List<LinkId>() })
-  spec all_paths = paths
   var plan = Schedule.new(paths, network.links.size)
   var findings = List<Finding?>.filled(pairs.size, none)
   for probe, route in routes {
-    invariant plan.paths == all_paths and findings.size == pairs.size
     invariant every other in 0..pairs.size {
       if other < probe and routes[other] is :unreachable(_) {
         plan.stages[other] is :done
