@@ -1,9 +1,7 @@
 # Notes
 
 ## Open questions
-- **Does rule 9 cover a probe whose watcher was killed?** Here it doesn't. A separate process watches
-  over each probe, and is what kills it when the prober dies. If that's killed first, or together with
-  the prober, the probe's helpers are leftover processes, which the prober doesn't kill.
+None.
 
 ## Rules that must always hold
 1. Two probes that are running at the same time never have a link in common.
@@ -18,7 +16,12 @@
 8. A pair gets a path whenever some way avoids other servers and no static route is for its
    destination.
 9. Killing the prober leaves none of its probes running. If it gets SIGKILL, they and their helpers
-   die with it at once, even those that ignore SIGTERM or have left their process group.
+   die with it at once, even those that ignore SIGTERM or have left their process group. This
+   doesn't cover a probe whose watcher process was killed too.
+10. A saved figure is reported only for its own pair and path, exactly as it was measured, and in one
+    row at most.
+11. Unless saving failed, killing the prober loses only the probes that were still running. No whole
+    line of the results file is ever changed or removed.
 
 ## Other rules
 - Routing is least cost plus static routes. Traffic isn't spread over ways that cost the same.
@@ -26,7 +29,7 @@
 - Probes start in the list's order until no other fits, even if another order would run more at once.
 - Only the way from a probe's source to its destination is reserved, and not the way back.
 - The report is printed at the end, so SIGKILL loses all of it. So does Ctrl-C on
-  `prober … | tee FILE`, which ends tee first, unless it's `tee -i`.
+  `prober … | tee FILE`, which ends tee first, unless it's `tee -i`. Only `--results` keeps anything.
 - A node's or a link's name is one word with no comma, and doesn't begin with `-`, `+` or `#`.
 - A mistake in either file, or a probe program that can't be found, is refused before any probe runs.
 - A line in the list of pairs ends with LF, CR LF or CR.
@@ -61,4 +64,26 @@
   counted as waiting for links. It fails only if no other probe is running.
 - After a signal, the probes that hadn't ended are reported as failed, with "interrupted", and the
   program ends by that signal. A second Ctrl-C ends it at once, with no report.
-- Links are reserved within one run. Two runs at once don't know of each other.
+- Links are reserved within one run. Two runs at once don't know of each other, unless they name the
+  same results file.
+
+### The results file
+- Each probe gets its line as it ends, before its links are used again, even if it failed, timed out
+  or was interrupted. Unreachable pairs, and probes whose turn never came, get none.
+- A line's values are the report's, less any remark that a process may still be running. So `waited`
+  is to the millisecond, and `detail` has no control characters. `ended` is to the second, in UTC.
+- A pair isn't probed if a `measured` line has its source, its destination and its present path. It
+  takes no links, counts as measured, and gets no new line. Other lines have no effect.
+- A pair that's listed n times takes its last n such lines, in order. If there are fewer, its first
+  listings take them, and the rest are probed.
+- Blank lines, spacing and the order of fields don't matter, and a whole last line needs no line end.
+- A last line that has no line end, and is only the beginning of a line as the prober writes it, is
+  removed and never used.
+- Any other line that isn't a result is refused, by its number. A result has all eight fields and no
+  others, no negative number, and a figure just if it's `measured`.
+- The file is refused if it isn't a regular file, can't be written, or is in use by another run.
+- Whenever the exit code is 2, no probe has run, and an existing file is untouched.
+- If saving fails during the run, the prober says so once, saves no more, finishes the probes and the
+  report, and exits with 3. After a signal, it still ends by that signal.
+- Saving has failed if something else moves, removes, cuts or adds to the file during the run.
+- Saving doesn't wait for the disk, so a power cut may lose the latest lines.
