@@ -1,5 +1,7 @@
-// Builds small networks for the tests.
+// Builds small networks, and lines of the results file, for the tests.
 import json
+import time
+import ./entry { Entry, Figure, Verdict }
 import ./topology { Topology }
 
 // The JSON for a network whose nodes have one-letter names. Each link is named for its two ends, as
@@ -45,4 +47,28 @@ pub fn network(
   servers: Str = "",
 ) -> Topology {
   topology.parse(network_json(nodes, links, routes, servers))
+}
+
+// The parts of an entry, in types that a test can draw.
+pub data DrawnEntry {
+  names: (Text, Text),
+  result: Verdict,
+  figure: Figure,
+  waited_ms: u32,
+  path: List<Text>,
+  detail: Text,
+  ended_seconds: u32,
+}
+
+pub fn DrawnEntry.entry(self) -> Entry {
+  Entry {
+    source: @names.0,
+    destination: @names.1,
+    result: @result,
+    mbits: if @result is :measured { some(some(@figure)) } else { some(none) },
+    waited: F64(@waited_ms) / 1000.0,
+    path: @path,
+    detail: @detail,
+    ended: time.Timestamp.of(Moment.from_seconds(@ended_seconds)),
+  }
 }

@@ -1,0 +1,35 @@
+// One line of the results file, which says what became of one probe.
+import json { Json }
+import time
+import ./outcome { Throughput }
+
+pub type Verdict = measured | failed | timed_out
+
+// These leave out -0, which the report would print with its sign.
+pub type Figure = Throughput where not is_negative(it), "can't be negative"
+
+pub type Seconds = F64
+  where not is_negative(it) and Duration.from_float_seconds(it) is not none, "isn't a waiting time"
+
+fn is_negative(number: F64) -> Bool { 1.0.copysign(number) < 0.0 }
+
+pub data Entry {
+  source: Text,
+  destination: Text,
+  result: Verdict,
+  mbits: Figure??,  // A null is some(none). It's none only in a line that lacks it.
+  waited: Seconds,
+  path: List<Text>,
+  detail: Text,
+  ended: time.Timestamp,
+}
+  where mbits is some(figure) and (figure is not none) == (result is :measured),
+    "mbits has to be a number if the result is measured, and otherwise null"
+
+Verdict is Json { timed_out as "timed-out" }
+Entry is Json
+
+// Returns the line, without its line end.
+pub fn Entry.line(self) -> Text { json.encode(self) }
+
+pub fn parse(line: [u8]) -> Entry { json.decode_strict<Entry>(line) }

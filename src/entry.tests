@@ -1,0 +1,68 @@
+import ./helpers { DrawnEntry }
+
+const sample = `{"source":"a","destination":"b","result":"measured","mbits":941.2,"waited":1.5,`
+  + `"path":["a-up","b-up"],"detail":"","ended":"2027-01-07T09:30:00Z"}`
+
+test "an entry is written as the ticket shows" {
+  entry = Entry {
+    source: "a",
+    destination: "b",
+    result: :measured,
+    mbits: some(941.2),
+    waited: 1.5,
+    path: ["a-up", "b-up"],
+    detail: "",
+    ended: time.Timestamp.parse("2027-01-07T10:30:00+01:00"),
+  }
+
+  expect entry.line() == sample
+  expect Entry { ..entry, result: :timed_out, mbits: some(none) }.line()
+    == sample.replace(`"measured","mbits":941.2`, `"timed-out","mbits":null`)
+}
+
+test "spacing and the order of fields don't matter" {
+  line = ` { "ended": "2027-01-07T09:30:00Z", "detail": "", "path": [ "a-up", "b-up" ],`
+    + ` "waited": 1.500, "mbits": 9.412e2, "result": "measured", "destination": "b",`
+    + "\t\"source\": \"a\" }\r"
+  expect parse(line).line() == sample
+}
+
+test "a line that isn't a result is refused" {
+  (right, wrong) = each(
+    ("941.2", "-1"),
+    ("941.2", "-0"),
+    ("941.2", "1e999"),
+    ("941.2", `"NaN"`),
+    ("941.2", `"Infinity"`),
+    ("941.2", `"941.2"`),
+    ("941.2", "null"),
+    ("measured", "failed"),
+    (`"measured","mbits":941.2`, `"failed"`),
+    (`"measured","mbits":941.2`, `"unreachable","mbits":null`),
+    ("1.5", "-1.5"),
+    ("1.5", "1e300"),
+    ("1.5", `"NaN"`),
+    ("1.5", "null"),
+    (`["a-up","b-up"]`, "null"),
+    (`["a-up","b-up"]`, `"a-up,b-up"`),
+    (`"detail":"",`, ""),
+    (`"detail":"",`, `"detail":"","note":"",`),
+    (`"detail":"",`, `"detail":"","mbits":5,`),
+    ("01-07", "02-30"),
+    ("}", "}}"),
+    ("}", ""),
+  )
+
+  expect parse(sample.replace(right, wrong)) fails json.Error { .. }
+}
+
+test "any entry is one line, and reads back exactly" (drawn: DrawnEntry) {
+  entry = drawn.entry()
+  expect not entry.line().has('\n')
+  expect parse(entry.line()) == entry
+}
+
+test "so does a figure at either end of the range, or one with every digit" {
+  figure: Figure = each(0.0, 5e-324, 0.1 + 0.2, 1e21, F64.max_value())
+  expect parse(Entry { ..parse(sample), mbits: some(figure) }.line()).mbits == some(some(figure))
+}
