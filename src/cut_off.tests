@@ -1,0 +1,56 @@
+import ./entry { Entry }
+import ./helpers { DrawnEntry }
+
+fn expect_every_cut(written: Entry) {
+  line = written.line()
+  for size in 1..line.size { expect is_cut_off(line.bytes[..size]) }
+  expect not is_cut_off(line)
+}
+
+test "a line that the prober wrote can be cut off at any byte" (drawn: DrawnEntry) {
+  expect_every_cut(drawn.entry())
+}
+
+test "that includes the middle of a character, an escape or an exponent" {
+  drawn = DrawnEntry {
+    names: ("zürich", `"東京"\`),
+    result: each(:measured, :failed, :timed_out),
+    figure: each(0.0, 1.25e-7, 1e300),
+    waited_ms: 1005,
+    path: ["🙂", "a/b"],
+    detail: "exit code 1: \u{1b}\t\u{fffd}",
+    ended_seconds: 1_799_314_200,
+  }
+
+  expect_every_cut(drawn.entry())
+}
+
+test "other unfinished text isn't taken for such a line" {
+  start = `{"source":"a","destination":"b","result":`
+  line: Text = each(
+    "a b",
+    `{"nodes": ["a", "b"`,
+    `{"source": "a"`,
+    ` {"source":"a"`,
+    `{"destination":"b"`,
+    `{"source":"a"}`,
+    `{"source":"a","size":`,
+    `{"source":"a\x`,
+    `{"source":"a` + "\t",
+    `{"source":"a` + "\u{0}\u{0}",
+    start + `"unreachable"`,
+    start + `"measured","mbits":-`,
+    start + `"measured","mbits":nu`,
+    start + `"measured","mbits":01`,
+    start + `"measured","mbits":1.,`,
+    start + `"failed","mbits":9`,
+    start + `"failed","mbits":null,"waited":0,"path":["ab",]`,
+    start + `"failed","mbits":null,"waited":0,"path":[],"detail":"","ended":"today`,
+    start
+      + `"failed","mbits":null,"waited":0,"path":[],"detail":"","ended":"2027-01-07T09:30:00Z"}{`,
+  )
+
+  expect not is_cut_off(line)
+  expect not is_cut_off(concat([`{"source":"`, [0xff]]))
+  expect not is_cut_off(concat([`{"source":"`, [0xe6], "a"]))
+}

@@ -1,0 +1,34 @@
+// What earlier runs have left in the results file.
+import json
+import ./cut_off { is_cut_off }
+import ./entry { Entry }
+
+pub data Saved {
+  entries: List<Entry>,
+  whole_size: Size,      // the file's size without any last line that a crash cut off
+  lacks_line_end: Bool,  // whether the next line to be added has to end the last one first
+}
+
+pub type BadLine { number: Int, cause: json.Error }
+
+pub BadLine is Shown {
+  fn text(self) -> LogLine { "line {@number} isn't a saved result: {@cause}" }
+}
+
+pub fn parse(contents: [u8]) -> Saved {
+  last_line_start = if contents.find_last('\n') is some(at) { at + 1 } else { 0 }
+  whole = if is_cut_off(contents[last_line_start..]) {
+    contents[..last_line_start]
+  } else {
+    contents
+  }
+
+  var entries = List<Entry>(), number = 0
+  for line in whole.split('\n') {
+    number += 1
+    if line.trim().is_empty() { continue }
+    entries.push(entry.parse(line) catch cause { fail BadLine { number, cause } })
+  }
+
+  Saved { entries, whole_size: whole.size, lacks_line_end: whole.size > last_line_start }
+}

@@ -1,0 +1,46 @@
+import ./helpers { DrawnEntry }
+
+const line = `{"source":"a","destination":"b","result":"measured","mbits":941.2,"waited":1.5,`
+  + `"path":["ab"],"detail":"","ended":"2027-01-07T09:30:00Z"}`
+
+test "blank lines don't matter, and a whole last line needs no line end" {
+  (contents, count, lacks_line_end) = each(
+    ("", 0, false),
+    ("\n \t\r\n", 0, false),
+    ("\n{line}\r\n\r\n{line}\n", 2, false),
+    ("{line}\n{line}", 2, true),
+    ("{line}\n ", 1, true),
+  )
+
+  entries = List.filled(count, entry.parse(line))
+  expect parse(contents) == Saved { entries, whole_size: contents.size, lacks_line_end }
+}
+
+test "a bad line is refused by its number, which counts blank lines" {
+  expect parse("{line}\n\nnonsense{each("", "\n", "\n{line}")}") fails BadLine { number: 3, .. }
+  expect parse("{line}{line}") fails BadLine { number: 1, .. }
+  expect parse(concat([line, "\n", [0xff]])) fails BadLine { number: 2, .. }
+}
+
+test "the beginning of a line is refused if it has a line end" {
+  expect parse("{line}\n{line[..60]}\n{each("", line)}") fails BadLine { number: 2, .. }
+}
+
+type FewEntries = List<DrawnEntry> where it.size <= 3
+
+test "wherever a crash cuts the file, just its whole lines are kept" (drawn: FewEntries, cut: u16) {
+  entries = drawn.map(each => each.entry())
+  lines = entries.map(each => each.line())
+  written = lines.map(each => "{each}\n").join("")
+  size = Int(cut) % (written.size + 1)
+
+  // A line is whole once its last brace is there.
+  var count = 0, end = 0
+  while count < lines.size and end + lines[count].size <= size {
+    end += lines[count].size + 1
+    count += 1
+  }
+
+  expect parse(written.bytes[..size])
+    == Saved { entries: entries[..count], whole_size: min(end, size), lacks_line_end: end > size }
+}
