@@ -1,12 +1,12 @@
 // One line of the results file, which says what became of one probe.
 import json { Json }
 import time
-import ./outcome { Throughput }
 
 pub type Verdict = measured | failed | timed_out
 
 // These leave out -0, which the report would print with its sign.
-pub type Figure = Throughput where not is_negative(it), "can't be negative"
+pub type Figure = F64
+  where 0.0 <= it <= F64.max_value() and not is_negative(it), "isn't a throughput"
 
 pub type Seconds = F64
   where not is_negative(it) and Duration.from_float_seconds(it) is not none, "isn't a waiting time"

@@ -6,8 +6,11 @@ import sockets
 import tasks
 import ./pairs
 import ./report
+import ./results_file { InUse, ResultsFile }
 import ./routing { Pair, Route }
-import ./runner { ProbeProgram }
+import ./runner { Endings, Finding, ProbeProgram }
+import ./saved
+import ./survivors { Survivors }
 import ./topology { Topology }
 
 // Measures throughput between pairs of servers, and never runs two probes on one link at once.
@@ -15,6 +18,7 @@ import ./topology { Topology }
 data Options {
   topology: cli.File,      // the network's nodes, links and routes, as JSON
   pairs: cli.File,         // a source and a destination on each line
+  results: cli.File?,      // save each result here as it comes
   timeout: Timeout = 60s,  // how long each probe may run
   grace: Grace = 2s,       // how long a process gets to exit before it's killed
   program: cli.Setting,
@@ -27,13 +31,14 @@ type Grace = Duration where it >= 0s, "can't be negative"
 Options is cli.Cli {
   topology as "--topology FILE",
   pairs as "--pairs FILE",
+  results as "--results FILE",
   program as "PROGRAM",
   arguments as "ARGUMENT"
 }
 
 const exit_not_all_measured = 1
 const exit_cant_start = 2
-const exit_report_lost = 3
+const exit_output_lost = 3
 
 // After a signal and the probes' grace period, how long there is to finish the report.
 const time_to_report = 60s
@@ -60,27 +65,60 @@ fn find_program(options: Options) -> ProbeProgram {
   ProbeProgram { command, timeout: options.timeout, grace: options.grace }
 }
 
+fn watch_processes() -> Survivors {
+  Survivors.watch() catch e {
+    fail BadInput { message: "can't keep track of processes here: {e.cause}" }
+  }
+}
+
+fn open_results(file: cli.File) -> ResultsFile {
+  (results, _) = results_file.open(file.path()) catch e {
+    fail BadInput {
+      message: match e {
+        io.Error(cause) => "{cause}"
+        saved.BadLine(line) => "{file}: {line}"
+        InUse(_) => "{file}: in use by another run"
+      },
+    }
+  }
+
+  results
+}
+
+// Adds a line to the results file, if there is one, for each probe that ends.
+type Saver { file: ResultsFile?, network: Topology }
+
+Saver is Endings {
+  fn note(edit self, pair: Pair, route: Route, finding: Finding) {
+    edit file = @file else return
+    file.add(report.entry_of(@network, pair, route, finding, Clock.now()))
+  }
+}
+
 fn probe_and_report(
   program: ProbeProgram,
   network: Topology,
   wanted: [Pair],
   routes: [Route],
+  take watched: Survivors,
+  take results: ResultsFile?,
 ) -> u8 {
+  proved require watched.suspects.is_empty()
   proved require routes.size == wanted.size
   proved require every i, route in routes {
     if route is :path(path) { routing.is_path(network.links, wanted[i], path) }
   }
 
-  findings = runner.run(program, network, wanted, routes) catch e {
-    return io.report(exit_cant_start, "prober: can't keep track of processes here: {e.cause}")
-  }
+  var saver = Saver { file: results, network }
+  findings = with Endings = edit saver { runner.run(program, network, wanted, routes, watched) }
 
   // Nothing is printed until now, since a slow reader would hold up the probes' timeouts.
   text = report.format(network, wanted, routes, findings)
   tasks.uncanceled(forever, () => io.write_stdout(text)) catch e {
-    return io.report(exit_report_lost, "prober: the report is incomplete: {e}")
+    return io.report(exit_output_lost, "prober: the report is incomplete: {e}")
   }
 
+  if saver.file is some(file) and file.has_failed { return exit_output_lost }
   if findings.all(finding => finding.outcome is :measured(_)) { 0 } else { exit_not_all_measured }
 }
 
@@ -88,13 +126,17 @@ fn run(options: Options) -> u8 {
   network = read_topology(options.topology)
   wanted = read_pairs(options.pairs, network)
   program = find_program(options)
+  watched = watch_processes()
+
+  // This may remove a line that was cut off, so it comes after every other reason not to start.
+  var results = options.results.map(file => open_results(file))
 
   // This can take minutes and never waits, so it wouldn't notice a signal that had been caught.
   routes = routing.find_routes(network, wanted)
 
   time_to_stop = program.grace + time_to_report
   (exit_code, received) = sockets.until_signal([:int, :term, :hup], time_to_stop, () => {
-    probe_and_report(program, network, wanted, routes)
+    probe_and_report(program, network, wanted, routes, watched, results.take())
   })
 
   if received is some(signal) { Signals.exit_with_signal(signal) }

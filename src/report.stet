@@ -1,5 +1,7 @@
 // Words the findings for the engineer.
+import time
 import unicode
+import ./entry { Entry, Verdict }
 import ./outcome { Failure, Outcome }
 import ./routing { Pair, Route }
 import ./runner { Finding }
@@ -44,7 +46,7 @@ fn row(network: Topology, pair: Pair, route: Route, finding: Finding) -> List<Te
     network.nodes[pair.destination],
     result_word(finding.outcome),
     if finding.outcome is :measured(throughput) { "{throughput}" } else { "-" },
-    finding.waited.float_seconds().to_fixed(3),
+    waited_text(finding),
     path_text(network, route),
   ]
 
@@ -54,6 +56,42 @@ fn row(network: Topology, pair: Pair, route: Route, finding: Finding) -> List<Te
   if not details.is_empty() { cells.push(details.join("; ")) }
   cells
 }
+
+// The line that's saved for a probe that has ended, which has the values in its row.
+pub fn entry_of(
+  network: Topology,
+  pair: Pair,
+  route: Route,
+  finding: Finding,
+  now: Moment,
+) -> Entry {
+  :path(path) = route else panic("a probe that ran has a path")
+  result: Verdict = match finding.outcome {
+    :measured(_) => :measured
+    :failed(_) => :failed
+    :timed_out => :timed_out
+    :unreachable(_) => panic("an unreachable pair has no probe")
+  }
+
+  // The table replaces any control characters in a probe's message.
+  detail_cell = unicode.format_table([[detail(network, finding.outcome) else ""]], [:left])
+  Entry {
+    source: network.nodes[pair.source],
+    destination: network.nodes[pair.destination],
+    result,
+    mbits: if finding.outcome is :measured(throughput) {
+      some(some(throughput))
+    } else {
+      some(none)
+    },
+    waited: waited_text(finding).to_float() else panic("a waiting time is a number"),
+    path: path.map(link => copy network.links[link].name),
+    detail: detail_cell.trim_suffix("\n"),
+    ended: time.Timestamp.of(now.round_down(1s)),
+  }
+}
+
+fn waited_text(finding: Finding) -> Text { finding.waited.float_seconds().to_fixed(3) }
 
 table result_word(outcome: Outcome) -> Str {
   :measured(_)    => "measured"

@@ -24,6 +24,11 @@ pub data ProbeProgram {
 
 pub data Finding { outcome: Outcome, waited: Duration, may_be_running: Bool = false }
 
+// Hears of each probe that was started as soon as it has ended, while it still has its links.
+pub port Endings {
+  note(pair: Pair, route: Route, finding: Finding)
+}
+
 // What's known of a probe that has been started.
 type Attempt {
   waited: Duration,
@@ -146,24 +151,21 @@ pub fn run(
   network: Topology,
   pairs: [Pair],
   routes: [Route],
+  take watched: Survivors,
 ) -> List<Finding> {
+  proved require watched.suspects.is_empty()
   proved require routes.size == pairs.size
   proved require every i, route in routes {
     if route is :path(path) { routing.is_path(network.links, pairs[i], path) }
   }
 
-  claim fails == (Survivors.watch failed _)
-  claim if succeeds { result.size == pairs.size }
-  claim if succeeds {
-    every i, finding in result { fits_route(finding.outcome, routes[i]) }
-  }
+  claim result.size == pairs.size
+  claim every i, finding in result { fits_route(finding.outcome, routes[i]) }
 
   // A probe is only said to be held up by one that wouldn't exit if the report shows such a one.
-  claim if succeeds {
-    every i, finding in result {
-      if finding.outcome is :failed(:link_never_freed) {
-        any j, other in result { other.may_be_running and share_a_link(routes[i], routes[j]) }
-      }
+  claim every i, finding in result {
+    if finding.outcome is :failed(:link_never_freed) {
+      any j, other in result { other.may_be_running and share_a_link(routes[i], routes[j]) }
     }
   }
 
@@ -205,7 +207,7 @@ pub fn run(
     began: Clock.monotonic(),
     schedule: plan,
     processes: Children<ProbeId>.new(max_queued_bytes: 0),
-    survivors: Survivors.watch(),
+    survivors: watched,
     findings,
   }
 
@@ -376,7 +378,9 @@ fn Run.handle_ending(edit self, probe: ProbeId, ending: exec.RunResult) {
   now = @elapsed()
   attempt = @attempts.swap_remove(probe) else panic("a probe ends once, after it was launched")
   result = outcome.judge(ending, attempt.output, attempt.errors)
-  record(edit @findings, probe, Finding { outcome: result, waited: attempt.waited })
+  found = Finding { outcome: result, waited: attempt.waited }
+  Endings.note(@pairs[probe], @routes[probe], found)
+  record(edit @findings, probe, found)
   @is_system_full = false
 
   // It's complete if all of its processes exited by themselves. But it may also be if the process

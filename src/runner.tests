@@ -3,14 +3,20 @@ import sim
 import ./helpers { network }
 import ./pairs
 
-with Exec, Scripts = FakeExec.new(), Net = FakeStreams.new()
+shared type Unheard {}
+
+Unheard is Endings {
+  fn note(self, _pair: Pair, _route: Route, _finding: Finding) {}
+}
+
+with Exec, Scripts = FakeExec.new(), Net = FakeStreams.new(), Endings = Unheard {}
 
 // The nodes a to e are in a line, and z has no link.
 fn probe_line(list: Str, timeout: Duration = 10s) -> List<Finding> {
   line = network("abcdez", [("ab", 1), ("bc", 1), ("cd", 1), ("de", 1)])
   wanted = pairs.parse(list, line)
   program = ProbeProgram { command: "probe", timeout, grace: 2s }
-  run(program, line, wanted, routing.find_routes(line, wanted))
+  run(program, line, wanted, routing.find_routes(line, wanted), Survivors.watch())
 }
 
 // std/children acts in the millisecond after a deadline.
