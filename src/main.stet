@@ -4,6 +4,8 @@ import exec
 import io
 import sockets
 import tasks
+import ./carry_on
+import ./entry { Entry }
 import ./pairs
 import ./report
 import ./results_file { InUse, ResultsFile }
@@ -18,7 +20,7 @@ import ./topology { Topology }
 data Options {
   topology: cli.File,      // the network's nodes, links and routes, as JSON
   pairs: cli.File,         // a source and a destination on each line
-  results: cli.File?,      // save each result here as it comes
+  results: cli.File?,      // save each result here, and skip the pairs that it has measured
   timeout: Timeout = 60s,  // how long each probe may run
   grace: Grace = 2s,       // how long a process gets to exit before it's killed
   program: cli.Setting,
@@ -71,8 +73,9 @@ fn watch_processes() -> Survivors {
   }
 }
 
-fn open_results(file: cli.File) -> ResultsFile {
-  (results, _) = results_file.open(file.path()) catch e {
+fn open_results(named: cli.File?) -> (ResultsFile?, List<Entry>) {
+  file = named else return (none, [])
+  (results, entries) = results_file.open(file.path()) catch e {
     fail BadInput {
       message: match e {
         io.Error(cause) => "{cause}"
@@ -82,7 +85,7 @@ fn open_results(file: cli.File) -> ResultsFile {
     }
   }
 
-  results
+  (some(results), entries)
 }
 
 // Adds a line to the results file, if there is one, for each probe that ends.
@@ -100,17 +103,20 @@ fn probe_and_report(
   network: Topology,
   wanted: [Pair],
   routes: [Route],
+  known: [Finding?],
   take watched: Survivors,
   take results: ResultsFile?,
 ) -> u8 {
   proved require watched.suspects.is_empty()
-  proved require routes.size == wanted.size
+  proved require routes.size == wanted.size, known.size == wanted.size
   proved require every i, route in routes {
     if route is :path(path) { routing.is_path(network.links, wanted[i], path) }
   }
 
   var saver = Saver { file: results, network }
-  findings = with Endings = edit saver { runner.run(program, network, wanted, routes, watched) }
+  findings = with Endings = edit saver {
+    runner.run(program, network, wanted, routes, known, watched)
+  }
 
   // Nothing is printed until now, since a slow reader would hold up the probes' timeouts.
   text = report.format(network, wanted, routes, findings)
@@ -129,14 +135,16 @@ fn run(options: Options) -> u8 {
   watched = watch_processes()
 
   // This may remove a line that was cut off, so it comes after every other reason not to start.
-  var results = options.results.map(file => open_results(file))
+  (opened, entries) = open_results(options.results)
+  var results = opened
 
   // This can take minutes and never waits, so it wouldn't notice a signal that had been caught.
   routes = routing.find_routes(network, wanted)
+  known = carry_on.earlier_findings(network, wanted, routes, entries)
 
   time_to_stop = program.grace + time_to_report
   (exit_code, received) = sockets.until_signal([:int, :term, :hup], time_to_stop, () => {
-    probe_and_report(program, network, wanted, routes, watched, results.take())
+    probe_and_report(program, network, wanted, routes, known, watched, results.take())
   })
 
   if received is some(signal) { Signals.exit_with_signal(signal) }

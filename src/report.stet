@@ -52,6 +52,7 @@ fn row(network: Topology, pair: Pair, route: Route, finding: Finding) -> List<Te
 
   var details = List<Text>()
   if detail(network, finding.outcome) is some(text) { details.push(text) }
+  if finding.saved_entry is not none { details.push("from an earlier run") }
   if finding.may_be_running { details.push("its process may still be running") }
   if not details.is_empty() { cells.push(details.join("; ")) }
   cells

@@ -22,7 +22,12 @@ pub data ProbeProgram {
   grace: Duration,  // between SIGTERM and SIGKILL
 }
 
-pub data Finding { outcome: Outcome, waited: Duration, may_be_running: Bool = false }
+pub data Finding {
+  outcome: Outcome,
+  waited: Duration,
+  may_be_running: Bool = false,
+  saved_entry: Size? = none,  // If it's from an earlier run, which of the file's entries that is.
+}
 
 // Hears of each probe that was started as soon as it has ended, while it still has its links.
 pub port Endings {
@@ -144,17 +149,19 @@ pub proof fn processes_share_no_link(state: Run, a: ProbeId, b: ProbeId) {
   claim not share_a_link(state.routes[a], state.routes[b])
 }
 
-// Returns a finding for each pair, in order. `routes` has the route of each. If the task is
-// canceled, it stops the running probes, and still returns every finding.
+// Returns a finding for each pair, in order. `routes` has the route of each, and a pair isn't
+// probed if `known` has its finding. If the task is canceled, it stops the running probes, and
+// still returns every finding.
 pub fn run(
   program: ProbeProgram,
   network: Topology,
   pairs: [Pair],
   routes: [Route],
+  known: [Finding?],
   take watched: Survivors,
 ) -> List<Finding> {
   proved require watched.suspects.is_empty()
-  proved require routes.size == pairs.size
+  proved require routes.size == pairs.size, known.size == pairs.size
   proved require every i, route in routes {
     if route is :path(path) { routing.is_path(network.links, pairs[i], path) }
   }
@@ -196,6 +203,9 @@ pub fn run(
     if route is :unreachable(dead_end) {
       plan.skip(probe)
       record(edit findings, probe, Finding { outcome: :unreachable(dead_end), waited: 0s })
+    } else if known[probe] is some(finding) {
+      plan.skip(probe)
+      record(edit findings, probe, finding)
     }
   }
 

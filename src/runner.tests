@@ -16,7 +16,8 @@ fn probe_line(list: Str, timeout: Duration = 10s) -> List<Finding> {
   line = network("abcdez", [("ab", 1), ("bc", 1), ("cd", 1), ("de", 1)])
   wanted = pairs.parse(list, line)
   program = ProbeProgram { command: "probe", timeout, grace: 2s }
-  run(program, line, wanted, routing.find_routes(line, wanted), Survivors.watch())
+  known = List<Finding?>.filled(wanted.size, none)
+  run(program, line, wanted, routing.find_routes(line, wanted), known, Survivors.watch())
 }
 
 // std/children acts in the millisecond after a deadline.

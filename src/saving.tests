@@ -105,6 +105,25 @@ test "new lines follow the whole ones, each on a line of its own" {
   })
 }
 
+test "a pair that's carried over takes no links, and gets no probe and no new line" {
+  with_line("a c", () => {
+    expect run_command(command).exit_code == 0
+    scenarios.write_file("pairs.txt", "a c\nb a\nc b")
+    expect run_command(command) == CommandResult {
+      stdout: """
+        SOURCE  DESTINATION  RESULT    MBIT/S  WAITED/S  PATH   DETAIL
+        a       c            measured   940.5     0.000  ab,bc  from an earlier run
+        b       a            measured   940.5     0.000  ab
+        c       b            measured   940.5     0.000  bc
+
+        """,
+    }
+
+    expect Exec.calls.map(words => words[1..].join(" ")) == ["a c", "b a", "c b"]
+    expect saved_lines().size == 3
+  })
+}
+
 test "with no probe to run, the file is still made, or its cut-off line removed" {
   with_line("a z", () => {
     if each(false, true) { scenarios.write_file("results", old_line[..70]) }
@@ -162,6 +181,7 @@ test "a file is in use by another run until that has ended or been killed" {
     expect saved_text() == so_far and Exec.calls.size == 2
     if each(false, true) { first.signal(:kill) } else { expect first.wait_for_exit(1m) == 0 }
     expect run_command(command).exit_code == 0
+    expect saved_lines().map(line => copy line[..12]) == ["a b measured", "b a measured"]
   })
 }
 
@@ -186,6 +206,12 @@ test "if saving fails, it says so once, saves no more, and finishes" {
     expect process.stderr() == message
     expect process.stdout().count(" measured ") == 4
     expect saved_lines() == ["a b measured 940.5 0 [ab]"]
+
+    // A later run carries on from what was saved.
+    main_host().edit_disk(disk => disk.free_bytes = 1_000_000)
+    later = run_command(command)
+    expect later.exit_code == 0 and later.stdout.count("from an earlier run") == 1
+    expect saved_lines().size == 4
   })
 }
 

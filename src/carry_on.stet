@@ -1,0 +1,73 @@
+// Decides which pairs take their figures from an earlier run, in place of being probed.
+import ./entry { Entry }
+import ./routing { Pair, Route }
+import ./runner { Finding }
+import ./topology { Topology }
+
+// What a figure is for. These are names, since the topology may have changed between the runs.
+data Subject { source: Text, destination: Text, path: List<Text> }
+
+// Returns a finding for each pair that one of the entries stands in for, in the pairs' order.
+pub fn earlier_findings(
+  network: Topology,
+  pairs: [Pair],
+  routes: [Route],
+  entries: [Entry],
+) -> List<Finding?> {
+  require routes.size == pairs.size
+
+  wanted = List.filled_by(pairs.size, i => subject_of_pair(network, pairs[i], routes[i]))
+  offered = entries.map(each => subject_of_figure(each))
+  assign(wanted, offered).map(chosen => chosen.map(at => finding_from(entries[at], at)))
+}
+
+fn subject_of_pair(network: Topology, pair: Pair, route: Route) -> Subject? {
+  :path(path) = route else return none
+  Subject {
+    source: network.nodes[pair.source],
+    destination: network.nodes[pair.destination],
+    path: path.map(link => copy network.links[link].name),
+  }
+}
+
+fn subject_of_figure(saved: Entry) -> Subject? {
+  if saved.result is not :measured { return none }
+  Subject { source: saved.source, destination: saved.destination, path: saved.path }
+}
+
+fn finding_from(saved: Entry, position: Size) -> Finding {
+  some(some(figure)) = saved.mbits else panic("a measured entry has a figure")
+  waited = Duration.from_float_seconds(saved.waited) else panic("an entry's wait is in range")
+  Finding { outcome: :measured(figure), waited, saved_entry: position }
+}
+
+// Returns the position of the offer that each listing takes. A subject that's wanted n times takes
+// its last n offers, in order. If there are fewer, its first listings take them.
+fn assign(wanted: [Subject?], offered: [Subject?]) -> List<Size?> {
+  var listings = Map<Subject, Int>()
+  for listed in wanted {
+    if listed is some(subject) { listings.increment(subject) }
+  }
+
+  // Each subject's offers are stacked with the earliest on top.
+  var stacks = Map<Subject, List<Size>>()
+  for position, offer in reverse offered {
+    subject = offer else continue
+    count = listings.get(subject) else continue
+    edit stack = stacks.get_or_insert(subject, [])
+    if stack.size < count { stack.push(position) }
+  }
+
+  var taken = List<Size?>()
+  for listed in wanted {
+    taken.push(
+      if listed is some(subject) and edit stacks.get(subject) is some(stack) {
+        stack.pop()
+      } else {
+        none
+      }
+    )
+  }
+
+  taken
+}
