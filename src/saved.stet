@@ -1,5 +1,6 @@
 // What earlier runs have left in the results file.
 import json
+import system
 import ./cut_off { is_cut_off }
 import ./entry { Entry }
 
@@ -12,7 +13,11 @@ pub data Saved {
 pub type BadLine { number: Int, cause: json.Error }
 
 pub BadLine is Shown {
-  fn text(self) -> LogLine { "line {@number} isn't a saved result: {@cause}" }
+  fn text(self) -> LogLine {
+    // The JSON reader is given one line at a time, so to it each is the first.
+    cause = "{@cause}"
+    "line {@number} isn't a saved result: {system.unquoted_line(cause.trim_prefix("line 1: "))}"
+  }
 }
 
 pub fn parse(contents: [u8]) -> Saved {

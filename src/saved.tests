@@ -22,6 +22,15 @@ test "a bad line is refused by its number, which counts blank lines" {
   expect parse(concat([line, "\n", [0xff]])) fails BadLine { number: 2, .. }
 }
 
+test "the message has no other line's number" {
+  _ = parse("\n\n" + `{"nodes": []}`) catch e {
+    expect "{e}" == "line 3 isn't a saved result: the name at column 2 isn't allowed here"
+    return
+  }
+
+  expect false
+}
+
 test "the beginning of a line is refused if it has a line end" {
   expect parse("{line}\n{line[..60]}\n{each("", line)}") fails BadLine { number: 2, .. }
 }
