@@ -1,7 +1,9 @@
 # Notes
 
 ## Open questions
-None.
+- **Should zero bytes that a power cut leaves in the results file be removed?** Some file systems keep
+  only pieces of the latest lines, with zeros for the rest. That isn't the beginning of a line as the
+  prober writes it, so here it's refused by its number, and has to be deleted by hand.
 
 ## Rules that must always hold
 1. Two probes that are running at the same time never have a link in common.
@@ -85,5 +87,7 @@ None.
 - Whenever the exit code is 2, no probe has run, and an existing file is untouched.
 - If saving fails during the run, the prober says so once, saves no more, finishes the probes and the
   report, and exits with 3. After a signal, it still ends by that signal.
+- A file whose cut-off line can't be removed is refused. If the removal is reported as failed but may
+  have happened, saving has failed instead.
 - Saving has failed if something else moves, removes, cuts or adds to the file during the run.
 - Saving doesn't wait for the disk, so a power cut may lose the latest lines.

@@ -21,8 +21,19 @@ pub fn open(path: Path) -> (ResultsFile, List<Entry>) {
   }
 
   found = saved.parse(log.file.read_all())
-  if found.whole_size < log.size { log.cut_to(found.whole_size) }
-  (ResultsFile { log, lacks_line_end: found.lacks_line_end }, found.entries)
+  var results = ResultsFile { log, lacks_line_end: found.lacks_line_end }
+  if found.whole_size < results.log.size { results.remove_cut_off_line(found.whole_size) }
+  (results, found.entries)
+}
+
+// A cut can be made and still be reported as failed, and then it's too late to refuse the file.
+fn ResultsFile.remove_cut_off_line(edit self, start: Size) {
+  old_size = @log.size
+  @log.cut_to(start) catch e {
+    is_unchanged = (@log.file.size() == old_size) catch _ { false }
+    if is_unchanged { fail e }
+    @give_up(e)
+  }
 }
 
 // The line survives a kill as soon as this returns. It isn't synced, which would slow the run, and
@@ -30,10 +41,13 @@ pub fn open(path: Path) -> (ResultsFile, List<Entry>) {
 pub fn ResultsFile.add(edit self, entry: Entry) {
   if @has_failed { return }
   @log.add("{if @lacks_line_end { "\n" } else { "" }}{entry.line()}\n") catch e {
-    Log.line("prober: no more results will be saved: {e}")
-    @has_failed = true
-    return
+    return @give_up(e)
   }
 
   @lacks_line_end = false
+}
+
+fn ResultsFile.give_up(edit self, cause: io.Error) {
+  Log.line("prober: no more results will be saved: {cause}")
+  @has_failed = true
 }

@@ -172,6 +172,15 @@ test "whatever else stops it from starting leaves even a cut-off line alone" {
   })
 }
 
+test "a file is refused if its cut-off line can't be removed" {
+  with_line("a b", () => {
+    scenarios.write_file("results", old_line[..70])
+    main_host().edit_disk(disk => disk.failing_changes = [0])
+    expect run_command(command).exit_code == 2
+    expect saved_text() == old_line[..70] and Exec.spawn never called
+  })
+}
+
 test "a file is in use by another run until that has ended or been killed" {
   with_line("a b\nb a", () => {
     first = start_command(command)
