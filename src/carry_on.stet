@@ -1,5 +1,6 @@
 // Decides which pairs take their figures from an earlier run, in place of being probed.
 import ./entry { Entry }
+import ./report
 import ./routing { Pair, Route }
 import ./runner { Finding }
 import ./topology { Topology }
@@ -15,6 +16,25 @@ pub fn earlier_findings(
   entries: [Entry],
 ) -> List<Finding?> {
   require routes.size == pairs.size
+  claim result.size == pairs.size
+
+  // A saved figure is given only to its own pair and path, exactly as it was saved.
+  claim every i, earlier in result {
+    if earlier is some(finding) {
+      runner.is_carried_over(finding)
+        and finding.saved_entry is some(at)
+        and at < entries.size
+        and report.is_entry_for(entries[at], network, pairs[i], routes[i])
+        and report.has_figure_of(entries[at], finding.outcome)
+    }
+  }
+
+  // None is given twice.
+  claim every i in 0..result.size {
+    every j in 0..i {
+      if result[i] is some(a) and result[j] is some(b) { a.saved_entry != b.saved_entry }
+    }
+  }
 
   wanted = List.filled_by(pairs.size, i => subject_of_pair(network, pairs[i], routes[i]))
   offered = entries.map(each => subject_of_figure(each))
@@ -44,6 +64,8 @@ fn finding_from(saved: Entry, position: Size) -> Finding {
 // Returns the position of the offer that each listing takes. A subject that's wanted n times takes
 // its last n offers, in order. If there are fewer, its first listings take them.
 fn assign(wanted: [Subject?], offered: [Subject?]) -> List<Size?> {
+  claim result.size == wanted.size and is_fair_so_far(result, wanted, offered)
+
   var listings = Map<Subject, Int>()
   for listed in wanted {
     if listed is some(subject) { listings.increment(subject) }
@@ -52,6 +74,10 @@ fn assign(wanted: [Subject?], offered: [Subject?]) -> List<Size?> {
   // Each subject's offers are stacked with the earliest on top.
   var stacks = Map<Subject, List<Size>>()
   for position, offer in reverse offered {
+    invariant every subject, stack in stacks {
+      is_stack_of(subject, stack, offered) and every at in stack { at >= position }
+    }
+
     subject = offer else continue
     count = listings.get(subject) else continue
     edit stack = stacks.get_or_insert(subject, [])
@@ -59,7 +85,12 @@ fn assign(wanted: [Subject?], offered: [Subject?]) -> List<Size?> {
   }
 
   var taken = List<Size?>()
-  for listed in wanted {
+  for count, listed in wanted {
+    invariant taken.size == count and is_fair_so_far(taken, wanted, offered)
+    invariant every subject, stack in stacks {
+      is_stack_of(subject, stack, offered) and every at in stack { not taken.has(some(at)) }
+    }
+
     taken.push(
       if listed is some(subject) and edit stacks.get(subject) is some(stack) {
         stack.pop()
@@ -70,4 +101,22 @@ fn assign(wanted: [Subject?], offered: [Subject?]) -> List<Size?> {
   }
 
   taken
+}
+
+// Whether each listing has taken an offer for its own subject, if any, and no two the same one.
+spec fn is_fair_so_far(taken: [Size?], wanted: [Subject?], offered: [Subject?]) -> Bool {
+  taken.size <= wanted.size and every i, chosen in taken {
+    if chosen is some(at) {
+      at < offered.size
+        and wanted[i] is not none
+        and offered[at] == wanted[i]
+        and every j in 0..i { taken[j] != chosen }
+    }
+  }
+}
+
+spec fn is_stack_of(subject: Subject, stack: [Size], offered: [Subject?]) -> Bool {
+  every i, at in stack {
+    at < offered.size and offered[at] == subject and every j in 0..i { stack[j] > at }
+  }
 }

@@ -33,3 +33,8 @@ Entry is Json
 pub fn Entry.line(self) -> Text { json.encode(self) }
 
 pub fn parse(line: [u8]) -> Entry { json.decode_strict<Entry>(line) }
+
+// A saved figure reads back exactly as it was measured, with its own pair and path.
+pub proof fn reads_back(entry: Entry) {
+  claim identical(parse(entry.line()), entry) catch _ { false }
+}

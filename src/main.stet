@@ -113,6 +113,10 @@ fn probe_and_report(
     if route is :path(path) { routing.is_path(network.links, wanted[i], path) }
   }
 
+  proved require every i, earlier in known {
+    if earlier is some(finding) { runner.is_carried_over(finding) and routes[i] is :path(_) }
+  }
+
   var saver = Saver { file: results, network }
   findings = with Endings = edit saver {
     runner.run(program, network, wanted, routes, known, watched)
@@ -129,6 +133,10 @@ fn probe_and_report(
 }
 
 fn run(options: Options) -> u8 {
+  // Once the results file is open, it's only added to. A sync would cut it back if it failed.
+  claim never uses io.Appender.cut_to except [results_file.open]
+  claim never uses io.Appender.sync
+
   network = read_topology(options.topology)
   wanted = read_pairs(options.pairs, network)
   program = find_program(options)

@@ -58,6 +58,25 @@ fn row(network: Topology, pair: Pair, route: Route, finding: Finding) -> List<Te
   cells
 }
 
+// Whether an entry names this pair, and the links of this route in order.
+pub spec fn is_entry_for(saved: Entry, network: Topology, pair: Pair, route: Route) -> Bool {
+  network.nodes.get(pair.source) == saved.source
+    and network.nodes.get(pair.destination) == saved.destination
+    and route is :path(path)
+    and saved.path.size == path.size
+    and every i, link in path {
+      link < network.links.size and network.links[link].name == saved.path[i]
+    }
+}
+
+// Whether both say "measured", with exactly the same figure.
+pub spec fn has_figure_of(saved: Entry, outcome: Outcome) -> Bool {
+  saved.result is :measured
+    and saved.mbits is some(some(figure))
+    and outcome is :measured(throughput)
+    and identical(F64(figure), F64(throughput))
+}
+
 // The line that's saved for a probe that has ended, which has the values in its row.
 pub fn entry_of(
   network: Topology,
@@ -66,8 +85,15 @@ pub fn entry_of(
   finding: Finding,
   now: Moment,
 ) -> Entry {
+  claim is_entry_for(result, network, pair, route)
+  claim if finding.outcome is :measured(_) {
+    has_figure_of(result, finding.outcome)
+  } else {
+    result.result is not :measured
+  }
+
   :path(path) = route else panic("a probe that ran has a path")
-  result: Verdict = match finding.outcome {
+  verdict: Verdict = match finding.outcome {
     :measured(_) => :measured
     :failed(_) => :failed
     :timed_out => :timed_out
@@ -79,7 +105,7 @@ pub fn entry_of(
   Entry {
     source: network.nodes[pair.source],
     destination: network.nodes[pair.destination],
-    result,
+    result: verdict,
     mbits: if finding.outcome is :measured(throughput) {
       some(some(throughput))
     } else {

@@ -16,6 +16,11 @@ pub type InUse {}
 
 // Returns the file, ready to add to, and the entries that it has. If it's refused, it's unchanged.
 pub fn open(path: Path) -> (ResultsFile, List<Entry>) {
+  // It removes only what `saved.parse` left out.
+  claim before io.Appender.cut_to(_, size) {
+    last saved.parse returned found and size == found.whole_size
+  }
+
   var log = io.open_appender(path, wait: time_for_killed_run) catch io.Error { reason: :busy, .. } {
     fail InUse {}
   }

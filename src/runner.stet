@@ -29,6 +29,10 @@ pub data Finding {
   saved_entry: Size? = none,  // If it's from an earlier run, which of the file's entries that is.
 }
 
+pub spec fn is_carried_over(finding: Finding) -> Bool {
+  finding.saved_entry is not none and finding.outcome is :measured(_) and not finding.may_be_running
+}
+
 // Hears of each probe that was started as soon as it has ended, while it still has its links.
 pub port Endings {
   note(pair: Pair, route: Route, finding: Finding)
@@ -93,10 +97,21 @@ type Run {
     }
   }
 
-  // A finding is final.
+  // A pair that's carried over from an earlier run has no process, and holds no link.
+  claim every probe, recorded in @findings {
+    if recorded is some(finding) and finding.saved_entry is not none {
+      @schedule.stages[probe] is :done
+    }
+  }
+
+  // A finding is final, and only those that the run began with are from an earlier one.
   claim every method {
     every probe, recorded in old @findings {
-      recorded is none or identical(@findings.get(probe), some(recorded))
+      if recorded is none {
+        not (@findings.get(probe) is some(some(finding)) and finding.saved_entry is not none)
+      } else {
+        identical(@findings.get(probe), some(recorded))
+      }
     }
   }
 
@@ -166,8 +181,21 @@ pub fn run(
     if route is :path(path) { routing.is_path(network.links, pairs[i], path) }
   }
 
+  proved require every i, earlier in known {
+    if earlier is some(finding) { is_carried_over(finding) and routes[i] is :path(_) }
+  }
+
   claim result.size == pairs.size
   claim every i, finding in result { fits_route(finding.outcome, routes[i]) }
+
+  // A finding that was known comes back as it was, and no other is said to be from an earlier run.
+  claim every i, finding in result {
+    if known[i] is some(earlier) {
+      identical(finding, earlier)
+    } else {
+      finding.saved_entry is none
+    }
+  }
 
   // A probe is only said to be held up by one that wouldn't exit if the report shows such a one.
   claim every i, finding in result {
@@ -179,6 +207,9 @@ pub fn run(
   // The claims on these functions cover every start of a process, and every release of a link.
   claim never uses exec.start except [Run.launch]
   claim never uses Schedule.finish except [Run.handle_ending, Run.free_cleared]
+
+  // Nothing else is saved but the endings of probes.
+  claim never uses Endings except [Run.handle_ending]
 
   // A list that's made after a probe has started could have the probe's own survivor in it.
   claim never uses Earlier.list_now except [Run.launch]
@@ -195,6 +226,9 @@ pub fn run(
         plan.stages[other] is :done
           and findings[other] is some(finding)
           and fits_route(finding.outcome, routes[other])
+          and finding.saved_entry is none
+      } else if other < probe and known[other] is not none {
+        plan.stages[other] is :done and identical(findings[other], known[other])
       } else {
         plan.stages[other] is :waiting and findings[other] is none
       }
@@ -380,6 +414,14 @@ fn Run.handle_ending(edit self, probe: ProbeId, ending: exec.RunResult) {
 
   claim not @is_system_full
 
+  // Its own finding is passed on once, and before its links can be freed.
+  claim Endings.note.calls.size == 1
+  claim last Endings.note(pair, route, finding) returned _
+    and pair == @pairs[probe]
+    and route == @routes[probe]
+    and identical(@findings[probe], some(finding))
+  claim before Schedule.finish(_, _, _) { Endings.note returned _ }
+
   // Only the survivors from before it was launched are ruled out as its own.
   claim if @survivors.suspects.get(probe) is some(suspect) {
     suspect.earlier == (old @attempts)[probe].earlier
@@ -413,8 +455,9 @@ fn Run.all_findings(self, not_run: Failure) -> List<Finding> {
   claim result.size == @pairs.size
   claim every probe, finding in result {
     finding.may_be_running == @survivors.suspects.has(probe) and match @findings[probe] {
-      some(recorded) => identical(finding.outcome, recorded.outcome)
-      none => finding.outcome == :failed(not_run)
+      some(recorded) =>
+        identical(finding, Finding { ..recorded, may_be_running: finding.may_be_running })
+      none => finding.outcome == :failed(not_run) and finding.saved_entry is none
     }
   }
 

@@ -21,6 +21,16 @@ pub BadLine is Shown {
 }
 
 pub fn parse(contents: [u8]) -> Saved {
+  // All that's left out is a last line that has no line end, and that looks cut off.
+  claim if succeeds {
+    result.whole_size <= contents.size and not contents[result.whole_size..].has('\n')
+  }
+
+  claim if succeeds and result.whole_size < contents.size {
+    (result.whole_size == 0 or contents[result.whole_size - 1] == '\n')
+      and is_cut_off(contents[result.whole_size..])
+  }
+
   last_line_start = if contents.find_last('\n') is some(at) { at + 1 } else { 0 }
   whole = if is_cut_off(contents[last_line_start..]) {
     contents[..last_line_start]
