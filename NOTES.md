@@ -83,11 +83,13 @@
   removed and never used.
 - Any other line that isn't a result is refused, by its number. A result has all eight fields and no
   others, no negative number, and a figure just if it's `measured`.
-- The file is refused if it isn't a regular file, can't be written, or is in use by another run.
+- The file is refused if it isn't a regular file, can't be written, or is in use by another run. That
+  run gets a quarter of a second to let go, in case it has just been killed.
 - Whenever the exit code is 2, no probe has run, and an existing file is untouched.
 - If saving fails during the run, the prober says so once, saves no more, finishes the probes and the
   report, and exits with 3. After a signal, it still ends by that signal.
 - A file whose cut-off line can't be removed is refused. If the removal is reported as failed but may
   have happened, saving has failed instead.
 - Saving has failed if something else moves, removes, cuts or adds to the file during the run.
+- A probe that finishes while the prober is suspended isn't saved until the prober is resumed.
 - Saving doesn't wait for the disk, so a power cut may lose the latest lines.

@@ -18,8 +18,9 @@ The example's servers are simulated. When every probe has ended, it prints a lin
 WAITED/S is the seconds from the start of the run until the probe's links were all free.
 
 It exits with 0 if every pair was measured, 1 if not, 2 if it couldn't begin, and 3 if the report
-couldn't be written. Ctrl-C, SIGTERM or SIGHUP stops the probes, and still prints the report. While
-it's reading the files or working out the paths, they end it at once, with no report.
+couldn't be written or saving results failed. Ctrl-C, SIGTERM or SIGHUP stops the probes, and still
+prints the report. While it's reading the files or working out the paths, they end it at once, with
+no report.
 
 SIGKILL loses the report, but the probes and their helpers die with the prober at once, so it's safe
 to start again straight away. Kill only the prober or its process group: each probe has a watcher
@@ -44,6 +45,30 @@ this order, but one that's blocked doesn't hold up the rest.
 `PROGRAM [ARGUMENT...] SOURCE DESTINATION`, and has to exit with 0 and print the Mbit/s as its last
 line. After `--timeout` (60s by default) it gets SIGTERM, and after `--grace` (2s) more, it and all
 that it started are killed.
+
+## Saving results, and carrying on
+With `--results FILE`, the same command, run again, finishes the job. FILE is created if it's missing,
+and gets a line of JSON as each probe ends, whether it was measured, failed or timed out:
+
+    {"source":"a","destination":"b","result":"measured","mbits":941.2,"waited":1.5,"path":["a-up","b-up"],"detail":"","ended":"2027-01-07T09:30:00Z"}
+
+A pair isn't probed again if FILE has a `measured` line with its source, its destination and the path
+that the topology now gives it. Its row has the saved figure and waiting time, and says `from an
+earlier run`. The other pairs are probed as usual, including those that failed. A pair that's listed
+n times takes its last n such lines.
+
+**A new survey needs a new file.** Neither the probe program nor a line's age is compared, so last
+year's figures would be reported as readily as today's.
+
+- Killing the prober loses only the probes that were still running. If that cuts off the last line,
+  the next run removes it. No whole line is ever changed or removed.
+- A power cut may lose the latest lines. It may also leave zero bytes in their place, and then you
+  have to delete the lines that the next run refuses.
+- FILE is refused, and left untouched, if any other line isn't a result, or if it isn't a regular
+  file, can't be written or is in use by another run.
+- If saving fails, as on a full disk, the prober says so once and saves no more. It finishes the
+  probes and the report, and exits with 3. Moving, removing or adding to FILE during a run does that
+  too, but you can read it at any time.
 
 ## Limits
 Two probes can still meet on a link that the prober didn't reserve, and both be reported as measured:
@@ -73,9 +98,19 @@ one that wouldn't exit. The report's table has one row for each pair, with that 
 a throughput only if that's "measured". A probe's ending counts as measured only if it exited with 0
 and had nothing left to kill. Once a probe has a result, the rest of the probing can't change it.
 
+**Saving.** Each probe that ends is handed over for saving once, with its own pair, path and result,
+before its links are freed. The line that's made from those names that pair and path, is "measured"
+only if the probe was, and reads back with exactly its figure. All that the prober ever asks to have
+cut from the file is a last line that has no line end.
+
+**Carrying on.** A saved figure is given only to a pair with its own source, destination and path,
+unchanged, and to one listing at most. That pair gets no probe and holds no link, and the probing
+leaves its result as it was. No other pair is marked as from an earlier run.
+
 ### Where the proofs stop
-- They start from the topology and the pairs as they were read, and end at the table's cells. That
-  the results are handed to the report unchanged is only tested.
+- They start from the topology, the pairs and the saved lines as they were read, and end at the
+  table's cells and each new line's text. That the results are handed to the report and to the file
+  unchanged is only tested.
 - They take Stet's libraries and the system at their word on whether a process started, when it has
   exited, how it ended, and which processes are left over.
 - They don't say that the program finishes, or that it never panics.
@@ -96,5 +131,11 @@ and had nothing left to kill. Once a probe has a result, the rest of the probing
 - That attending to the running probes doesn't hold up the next start.
 - That each line has its own probe's figure, path, waiting time and detail, including the node at
   which unreachable traffic ends up.
+- That a pair which has a saved figure takes it, which line it takes, and its saved waiting time. A
+  slow model checks those.
+- Telling a line that was cut off from a whole or a bad one, refusing a file untouched, and keeping a
+  second run out.
+- That each line reaches the file, and outlasts a kill. Simulated runs are killed, lose power and have
+  their disk fail, and are then run again. Real ones are killed and reach a limit on the file's size.
 - Reading the files and a probe's output, printing the table, the exit codes and stopping at a
   signal.
