@@ -27,7 +27,7 @@ pub data Entry {
     "mbits has to be a number if the result is measured, and otherwise null"
 
 Verdict is Json { timed_out as "timed-out" }
-Entry is Json
+Entry is Json { is_saved = true }
 
 // Returns the line, without its line end.
 pub fn Entry.line(self) -> Text { json.encode(self) }
