@@ -1,9 +1,7 @@
 # Notes
 
 ## Open questions
-- **Should zero bytes that a power cut leaves in the results file be removed?** Some file systems keep
-  only pieces of the latest lines, with zeros for the rest. That isn't the beginning of a line as the
-  prober writes it, so here it's refused by its number, and has to be deleted by hand.
+None.
 
 ## Rules that must always hold
 1. Two probes that are running at the same time never have a link in common.
@@ -15,8 +13,9 @@
 5. No probe is left waiting for links while all of its links are free.
 6. I'm never given a throughput from a probe that didn't finish properly.
 7. No path has a server anywhere but at its two ends.
-8. A pair gets a path whenever some way avoids other servers and no static route is for its
-   destination.
+8. A pair without `via` gets a path whenever some way avoids other servers and no static route is for
+   its destination. With `via`, that goes for each leg, and the pair gets the two joined unless that
+   would break rule 2 or 7.
 9. Killing the prober leaves none of its probes running. If it gets SIGKILL, they and their helpers
    die with it at once, even those that ignore SIGTERM or have left their process group. This
    doesn't cover a probe whose watcher process was killed too.
@@ -24,6 +23,8 @@
     row at most.
 11. Unless saving failed, killing the prober loses only the probes that were still running. No whole
     line of the results file is ever changed or removed.
+12. A pair with `via` is never probed, or given a saved figure, on a path that misses its node.
+13. A list without `via` gives the same answers as it did before there was `via`.
 
 ## Other rules
 - Routing is least cost plus static routes. Traffic isn't spread over ways that cost the same.
@@ -69,6 +70,19 @@
 - Links are reserved within one run. Two runs at once don't know of each other, unless they name the
   same results file.
 
+### By way of a node
+- A line in the list is `SOURCE DESTINATION`, or `SOURCE DESTINATION via NODE` with `via` in lower
+  case. Any other shape is refused. `via` is still allowed as a node's name.
+- The first leg is routed as a pair from the source to the node would be, and the second as one from
+  the node to the destination. So a static route for the destination has no say in the first.
+- The probe gets the node as a third argument, even if it's an end or on the usual way already.
+- The detail of an unreachable pair is the first of these that applies:
+  1. the first leg's, if it has no route or loops, and then the second's
+  2. `nas is a server, and passes nothing on`, if the node is a server and isn't an end (rule 7)
+  3. `the path would cross w2 twice`, for the second leg's first link that the first has too (rule 2)
+- No other way is tried when the legs share a link, even if one costs the same.
+- A path may pass a node twice, even its source or its destination, if that node isn't a server.
+
 ### The results file
 - Each probe gets its line as it ends, before its links are used again, even if it failed, timed out
   or was interrupted. Unreachable pairs, and probes whose turn never came, get none.
@@ -77,12 +91,14 @@
 - A pair isn't probed if a `measured` line has its source, its destination and its present path. It
   takes no links, counts as measured, and gets no new line. Other lines have no effect.
 - A pair that's listed n times takes its last n such lines, in order. If there are fewer, its first
-  listings take them, and the rest are probed.
+  listings take them, and the rest are probed. Listings with the same source, destination and path
+  count as one pair here, with or without `via`.
 - Blank lines, spacing and the order of fields don't matter, and a whole last line needs no line end.
 - A last line that has no line end, and is only the beginning of a line as the prober writes it, is
   removed and never used.
 - Any other line that isn't a result is refused, by its number. A result has all eight fields and no
   others, no negative number, and a figure just if it's `measured`.
+- That includes a line with zero bytes that a power cut left, which has to be deleted by hand.
 - The file is refused if it isn't a regular file, can't be written, or is in use by another run. That
   run gets a quarter of a second to let go, in case it has just been killed.
 - Whenever the exit code is 2, no probe has run, and an existing file is untouched.
