@@ -10,6 +10,9 @@ const max_way_cost = 1 << 62
 
 pub data Pair { source: NodeId, destination: NodeId }
 
+// A stretch over which traffic is routed toward one destination.
+data Leg { source: NodeId, destination: NodeId }
+
 pub type Route = path(List<LinkId>) | unreachable(DeadEnd)
 
 // Why traffic never arrives: a node has no way on for it, or it comes back to this node.
@@ -32,26 +35,38 @@ pub fn find_routes(topology: Topology, pairs: [Pair]) -> List<Route> {
   // The path is the one that traffic takes, and "unreachable" means that it never arrives.
   claim every i, route in result { is_routed(topology, pairs[i], route) }
 
-  // A destination's table takes a search of the whole network, so its pairs share one.
-  var routes = List<Route?>.filled(pairs.size, none)
-  for destination, indexes in List
-      .filled_by(pairs.size, i => i)
-      .group_by(i => pairs[i].destination) {
-    invariant routes.size == pairs.size and are_right_so_far(topology, pairs, routes)
+  route_legs(topology, pairs.map(pair => Leg {
+    source: pair.source,
+    destination: pair.destination,
+  }))
+}
+
+// Returns the route of each leg, in order.
+fn route_legs(topology: Topology, legs: [Leg]) -> List<Route> {
+  claim result.size == legs.size
+  claim every i, route in result {
+    is_leg_routed(topology, legs[i], route)
+      and if route is :path(path) { is_leg_path(topology.links, legs[i], path) }
+  }
+
+  // A destination's table takes a search of the whole network, so its legs share one.
+  var routes = List<Route?>.filled(legs.size, none)
+  for destination, indexes in List.filled_by(legs.size, i => i).group_by(i => legs[i].destination) {
+    invariant routes.size == legs.size and are_right_so_far(topology, legs, routes)
 
     costs = least_costs(topology, destination)
     next_links = forwarding_table(topology, destination, costs)
     for i in indexes {
-      invariant routes.size == pairs.size and are_right_so_far(topology, pairs, routes)
+      invariant routes.size == legs.size and are_right_so_far(topology, legs, routes)
 
-      route = follow(topology, next_links, pairs[i])
-      prove pairs[i].destination == destination
-      prove is_routed(topology, pairs[i], route)
+      route = follow(topology, next_links, legs[i])
+      prove legs[i].destination == destination
+      prove is_leg_routed(topology, legs[i], route)
       routes[i] = route
     }
   }
 
-  routes.map(route => route else panic("every pair is in a group"))
+  routes.map(route => route else panic("every leg is in a group"))
 }
 
 // Whether traffic for `destination` would end at `node` without arriving, if it were sent there.
@@ -132,44 +147,44 @@ fn forwarding_table(topology: Topology, destination: NodeId, costs: [Int?]) -> L
   next_links
 }
 
-// Follows a forwarding table from the pair's source.
-fn follow(topology: Topology, next_links: [LinkId?], pair: Pair) -> Route {
+// Follows a forwarding table from the leg's source.
+fn follow(topology: Topology, next_links: [LinkId?], leg: Leg) -> Route {
   proved require is_table(topology.links, next_links)
-  claim if result is :path(path) { is_path(topology.links, pair, path) }
-  claim follows(topology, next_links, pair, result)
+  claim if result is :path(path) { is_leg_path(topology.links, leg, path) }
+  claim follows(topology, next_links, leg, result)
 
   links = topology.links
-  var path = List<LinkId>(), at = pair.source, visited = Set.of([pair.source])
-  while at != pair.destination {
-    invariant leads_to(links, pair.source, path, at)
-    invariant is_way(topology, pair.source, path, at)
-    invariant path.is_empty() or may_enter(topology, pair.destination, at)
+  var path = List<LinkId>(), at = leg.source, visited = Set.of([leg.source])
+  while at != leg.destination {
+    invariant leads_to(links, leg.source, path, at)
+    invariant is_way(topology, leg.source, path, at)
+    invariant path.is_empty() or may_enter(topology, leg.destination, at)
     invariant visited.has(at)
     invariant every id in path {
       id < links.size and visited.has(links[id].a) and visited.has(links[id].b)
     }
 
-    invariant is_trail(links, next_links, pair.source, path, at)
+    invariant is_trail(links, next_links, leg.source, path, at)
     invariant every node in visited {
       node == at
-        or (node != pair.destination
-          and stays_in(topology, pair.destination, next_links, node, visited))
+        or (node != leg.destination
+          and stays_in(topology, leg.destination, next_links, node, visited))
     }
 
     id = next_links[at] else {
-      proof never_arrives_from(topology, next_links, visited, pair)
+      proof never_arrives_from(topology, next_links, visited, leg)
       return :unreachable(:no_route(at))
     }
 
     at = links[id].other_end(at)
     if visited.has(at) {
-      proof never_arrives_from(topology, next_links, visited, pair)
+      proof never_arrives_from(topology, next_links, visited, leg)
       return :unreachable(:loops_at(at))
     }
 
     // Only a static route leads here. The server's own entry in the table is for its own traffic.
-    if is_other_server(topology, at, pair.destination) {
-      proof never_arrives_from(topology, next_links, visited, pair)
+    if is_other_server(topology, at, leg.destination) {
+      proof never_arrives_from(topology, next_links, visited, leg)
       return :unreachable(:no_route(at))
     }
 
@@ -181,8 +196,12 @@ fn follow(topology: Topology, next_links: [LinkId?], pair: Pair) -> Route {
 }
 
 pub spec fn is_path(links: [Link], pair: Pair, path: [LinkId]) -> Bool {
+  is_leg_path(links, Leg { source: pair.source, destination: pair.destination }, path)
+}
+
+spec fn is_leg_path(links: [Link], leg: Leg, path: [LinkId]) -> Bool {
   (every id in path { id < links.size })
-    and leads_to(links, pair.source, path, pair.destination)
+    and leads_to(links, leg.source, path, leg.destination)
     and has_no_repeats(path)
 }
 
@@ -221,11 +240,15 @@ spec fn is_table(links: [Link], next_links: [LinkId?]) -> Bool {
 
 // Whether `route` is what becomes of the pair's traffic under the routing that README.md describes.
 pub spec fn is_routed(topology: Topology, pair: Pair, route: Route) -> Bool {
+  is_leg_routed(topology, Leg { source: pair.source, destination: pair.destination }, route)
+}
+
+spec fn is_leg_routed(topology: Topology, leg: Leg, route: Route) -> Bool {
   any costs: List<Int?> {
     any next_links: List<LinkId?> {
-      are_least_costs(topology, pair.destination, costs)
-        and is_routing(topology, pair.destination, costs, next_links)
-        and follows(topology, next_links, pair, route)
+      are_least_costs(topology, leg.destination, costs)
+        and is_routing(topology, leg.destination, costs, next_links)
+        and follows(topology, next_links, leg, route)
     }
   }
 }
@@ -307,12 +330,12 @@ spec fn is_choice(
 }
 
 // Whether a path is the one that the table gives, and unreachable traffic would never arrive.
-spec fn follows(topology: Topology, next_links: [LinkId?], pair: Pair, route: Route) -> Bool {
+spec fn follows(topology: Topology, next_links: [LinkId?], leg: Leg, route: Route) -> Bool {
   match route {
-    :path(path) => is_trail(topology.links, next_links, pair.source, path, pair.destination)
-      and is_way(topology, pair.source, path, pair.destination)
+    :path(path) => is_trail(topology.links, next_links, leg.source, path, leg.destination)
+      and is_way(topology, leg.source, path, leg.destination)
     :unreachable(_) => every hops: Int {
-      not arrives(topology, next_links, pair.source, pair.destination, hops)
+      not arrives(topology, next_links, leg.source, leg.destination, hops)
     }
   }
 }

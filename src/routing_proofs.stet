@@ -114,12 +114,12 @@ spec fn stays_in(
   }
 }
 
-spec fn are_right_so_far(topology: Topology, pairs: [Pair], routes: [Route?]) -> Bool {
+spec fn are_right_so_far(topology: Topology, legs: [Leg], routes: [Route?]) -> Bool {
   every i, found in routes {
     if found is some(route) {
-      i < pairs.size
-        and is_routed(topology, pairs[i], route)
-        and if route is :path(path) { is_path(topology.links, pairs[i], path) }
+      i < legs.size
+        and is_leg_routed(topology, legs[i], route)
+        and if route is :path(path) { is_leg_path(topology.links, legs[i], path) }
     }
   }
 }
@@ -129,17 +129,17 @@ proof fn never_arrives_from(
   topology: Topology,
   next_links: [LinkId?],
   trap: Set<NodeId>,
-  pair: Pair,
+  leg: Leg,
 ) {
-  require trap.has(pair.source)
+  require trap.has(leg.source)
   require every node in trap {
-    node != pair.destination and stays_in(topology, pair.destination, next_links, node, trap)
+    node != leg.destination and stays_in(topology, leg.destination, next_links, node, trap)
   }
 
   claim every hops: Int {
-    not arrives(topology, next_links, pair.source, pair.destination, hops)
+    not arrives(topology, next_links, leg.source, leg.destination, hops)
   } by {
-    stays_trapped(topology, next_links, trap, pair.source, pair.destination, hops)
+    stays_trapped(topology, next_links, trap, leg.source, leg.destination, hops)
   }
 }
 
