@@ -19,7 +19,12 @@ pub type Network {
 }
 
 // Where a pair's traffic goes, by the names of links and nodes.
-pub type Journey = crosses(List<Text>) | stops_at(Text) | returns_to(Text)
+pub type Journey =
+  | crosses(List<Text>)
+  | stops_at(Text)
+  | returns_to(Text)
+  | relayed_by(Text)
+  | recrosses(Text)
 
 pub fn letter(node: Int) -> Text { letters[node..node + 1] }
 
@@ -71,7 +76,7 @@ fn Network.best_cable(self, from: Int, to: Int) -> Int? {
     .min_by(id => @cables[id].cost + rest[@far_end(id, from)])
 }
 
-pub fn Network.route(self, from: Int, to: Int) -> Journey {
+fn Network.leg(self, from: Int, to: Int) -> Journey {
   var crossed = List<Text>(), passed = List<Int>(), at = from
   while at != to {
     if passed.has(at) { return :returns_to(letter(at)) }
@@ -80,6 +85,28 @@ pub fn Network.route(self, from: Int, to: Int) -> Journey {
     id = (@fixed.get((at, to)) else @best_cable(at, to)) else return :stops_at(letter(at))
     crossed.push(@name(id))
     at = @far_end(id, at)
+  }
+
+  :crosses(crossed)
+}
+
+pub fn Network.route(self, from: Int, to: Int, via: Node?) -> Journey {
+  stops: List<Int> = if via is some(node) { [from, node, to] } else { [from, to] }
+  var crossed = List<Text>()
+  for i in 1..stops.size {
+    match @leg(stops[i - 1], stops[i]) {
+      :crosses(links) => crossed += links
+      dead_end => return dead_end
+    }
+  }
+
+  // The whole has to be a path too, with no server between its ends and no link repeated.
+  for stop in stops {
+    if @servers.has(stop) and not [from, to].has(stop) { return :relayed_by(letter(stop)) }
+  }
+
+  for i, link in crossed {
+    if crossed[..i].has(link) { return :recrosses(link) }
   }
 
   :crosses(crossed)

@@ -140,6 +140,8 @@ fn detail(network: Topology, outcome: Outcome) -> Text? {
     :failed(failure) => failure_text(failure)
     :unreachable(:no_route(node)) => "no route at {network.nodes[node]}"
     :unreachable(:loops_at(node)) => "the routes loop back to {network.nodes[node]}"
+    :unreachable(:via_server(node)) => "{network.nodes[node]} is a server, and passes nothing on"
+    :unreachable(:crosses_twice(link)) => "the path would cross {network.links[link].name} twice"
   }
 }
 

@@ -8,15 +8,27 @@ import ./topology { Link, LinkId, NodeId, Topology }
 // A graph has at most 2^30 links, and each costs less than 2^32.
 const max_way_cost = 1 << 62
 
-pub data Pair { source: NodeId, destination: NodeId }
+// `via` is a node that the probe steers its traffic through.
+pub data Pair { source: NodeId, destination: NodeId, via: NodeId? = none }
 
 // A stretch over which traffic is routed toward one destination.
 data Leg { source: NodeId, destination: NodeId }
 
+// A pair without `via` goes all the way in its first leg, and its second is empty.
+fn Pair.first_leg(self) -> Leg { Leg { source: @source, destination: @via else @destination } }
+
+fn Pair.second_leg(self) -> Leg {
+  Leg { source: @via else @destination, destination: @destination }
+}
+
 pub type Route = path(List<LinkId>) | unreachable(DeadEnd)
 
-// Why traffic never arrives: a node has no way on for it, or it comes back to this node.
-pub type DeadEnd = no_route(NodeId) | loops_at(NodeId)
+// Why a pair has no path.
+pub type DeadEnd =
+  | no_route(NodeId)       // This node has no way on for its traffic.
+  | loops_at(NodeId)       // Its traffic comes back to this node within one leg.
+  | via_server(NodeId)     // Its legs meet at a server, which would have to pass the traffic on.
+  | crosses_twice(LinkId)  // Both of its legs have this link.
 
 // Returns the route of each pair, in order.
 pub fn find_routes(topology: Topology, pairs: [Pair]) -> List<Route> {
@@ -35,10 +47,26 @@ pub fn find_routes(topology: Topology, pairs: [Pair]) -> List<Route> {
   // The path is the one that traffic takes, and "unreachable" means that it never arrives.
   claim every i, route in result { is_routed(topology, pairs[i], route) }
 
-  route_legs(topology, pairs.map(pair => Leg {
-    source: pair.source,
-    destination: pair.destination,
-  }))
+  legs = pairs.map(pair => pair.first_leg()) + pairs.map(pair => pair.second_leg())
+  routes = route_legs(topology, legs)
+  List.filled_by(pairs.size, i => join_legs(topology, pairs[i], routes[i], routes[pairs.size + i]))
+}
+
+// Returns the pair's route, given those of its two legs.
+fn join_legs(topology: Topology, pair: Pair, first: Route, second: Route) -> Route {
+  node = pair.via else return first
+  :path(to_node) = first else return first
+  :path(from_node) = second else return second
+  if topology.is_server[node] and node != pair.source and node != pair.destination {
+    return :unreachable(:via_server(node))
+  }
+
+  crossed = Set.of(to_node)
+  if from_node.first_where(id => crossed.has(id)) is some(repeated) {
+    return :unreachable(:crosses_twice(repeated))
+  }
+
+  :path(to_node + from_node)
 }
 
 // Returns the route of each leg, in order.

@@ -146,6 +146,8 @@ fn expected_line(number: Int, request: Request, journey: Journey, start: Duratio
   cells = match journey {
     :stops_at(node) => "unreachable - 0.000 - no route at {node}"
     :returns_to(node) => "unreachable - 0.000 - the routes loop back to {node}"
+    :relayed_by(node) => "unreachable - 0.000 - {node} is a server, and passes nothing on"
+    :recrosses(link) => "unreachable - 0.000 - the path would cross {link} twice"
     :crosses(links) => {
       behavior = request.behavior
       figure = if behavior.result == "measured" { figure_of(number) } else { "-" }
@@ -160,7 +162,7 @@ fn expected_line(number: Int, request: Request, journey: Journey, start: Duratio
 
 fn expect_run(wiring: Wiring, servers: [Node], requests: [Request]) {
   network = model.Network.of(wiring, servers)
-  journeys = requests.map(request => network.route(request.from, request.to))
+  journeys = requests.map(request => network.route(request.from, request.to, none))
   var links_of = Map<Text, List<Text>>()
   for i, journey in journeys {
     if journey is :crosses(links) { links_of[requests[i].names()] = links }
