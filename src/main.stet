@@ -16,10 +16,11 @@ import ./survivors { Survivors }
 import ./topology { Topology }
 
 // Measures throughput between pairs of servers, and never runs two probes on one link at once.
-// Each probe is PROGRAM [ARGUMENT...] SOURCE DESTINATION, and prints Mbit/s as its last line.
+// Each probe is PROGRAM [ARGUMENT...] SOURCE DESTINATION [NODE], and prints Mbit/s as its last
+// line.
 data Options {
   topology: cli.File,      // the network's nodes, links and routes, as JSON
-  pairs: cli.File,         // a source and a destination on each line
+  pairs: cli.File,         // SOURCE DESTINATION [via NODE] on each line
   results: cli.File?,      // save each result here, and skip the pairs that it has measured
   timeout: Timeout = 60s,  // how long each probe may run
   grace: Grace = 2s,       // how long a process gets to exit before it's killed

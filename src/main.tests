@@ -57,6 +57,21 @@ test "the probe's own arguments come before the pair" with scenarios {
   })
 }
 
+test "a pair's via node comes after it, and isn't in the report" with scenarios {
+  with_line("a c via b", () => {
+    Exec.register("probe", measures(3s))
+    expect run_command("{files} probe --timeout 5") == CommandResult {
+      stdout: """
+        SOURCE  DESTINATION  RESULT    MBIT/S  WAITED/S  PATH   DETAIL
+        a       c            measured   940.5     0.000  ab,bc
+
+        """,
+    }
+
+    expect Exec.calls.last() == ["probe", "--timeout", "5", "a", "c", "b"]
+  })
+}
+
 test "an empty list gives an empty report" with scenarios {
   with_line("", () => {
     Exec.register("probe", measures(3s))

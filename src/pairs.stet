@@ -1,15 +1,16 @@
-// The engineer's list of probes: a source and a destination on each line.
+// The engineer's list of probes: a source and a destination on each line, and perhaps `via` a node.
 import ./routing { Pair }
-import ./topology { Topology }
+import ./topology { NodeId, Topology }
 
 pub type BadLine { number: Int, problem: Problem }
 
-type Problem = not_two_names | mistake(topology.Mistake)
+type Problem = not_two_names | not_one_via_node | mistake(topology.Mistake)
 
 pub BadLine is Shown {
   fn text(self) -> LogLine {
     match @problem {
       :not_two_names => "line {@number}: expected a source and a destination"
+      :not_one_via_node => "line {@number}: expected just one node after via"
       :mistake(mistake) => "line {@number}: {mistake}"
     }
   }
@@ -35,9 +36,19 @@ pub fn parse(text: Str, network: Topology) -> List<Pair> {
   pairs
 }
 
-fn parse_pair(names: [Str], network: Topology) -> Pair {
-  [from, to] = names else fail Problem.not_two_names
-  (Pair { source: network.node_named(from), destination: network.node_named(to) }) catch mistake {
-    fail Problem.mistake(mistake)
+fn parse_pair(words: [Str], network: Topology) -> Pair {
+  match words {
+    [from, to] => Pair { source: find_node(from, network), destination: find_node(to, network) }
+    [from, to, "via", node] => Pair {
+      source: find_node(from, network),
+      destination: find_node(to, network),
+      via: find_node(node, network),
+    }
+    [_, _, "via", ..] => fail Problem.not_one_via_node
+    else => fail Problem.not_two_names
   }
+}
+
+fn find_node(name: Str, network: Topology) -> NodeId {
+  network.node_named(name) catch mistake { fail Problem.mistake(mistake) }
 }

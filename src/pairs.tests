@@ -29,9 +29,34 @@ test "a bad line is refused with its number" {
   }
 }
 
+test "a node may be named via" {
+  net = topology.parse(`{"nodes": ["a", "via"], "links": []}`)
+  expect parse("via via\nvia a via via\na via via a", net) == [
+    Pair { source: 1, destination: 1 },
+    Pair { source: 1, destination: 0, via: 1 },
+    Pair { source: 0, destination: 1, via: 0 },
+  ]
+}
+
+test "via comes third, in lower case, and before just one known node" {
+  expect parse_text(
+    each("a b via", "a b via # c", "a b via c a", "a b via c via a")
+  ) fails BadLine { number: 1, problem: :not_one_via_node }
+
+  expect parse_text(each("a b VIA c", "a via c", "a via c b", "a b c via a")) fails BadLine {
+    number: 1,
+    problem: :not_two_names,
+  }
+
+  expect parse_text(each("a b via z", "z b via y", "a z via y")) fails BadLine {
+    number: 1,
+    problem: :mistake(:unknown_node("z")),
+  }
+}
+
 type Node = Int where 0 <= it <= 2
 
-data Line { pair: (Node, Node)?, has_comment: Bool, is_indented: Bool, ending: Ending }
+data Line { pair: (Node, Node)?, via: Node?, has_comment: Bool, is_indented: Bool, ending: Ending }
 
 table Ending | text: Str {
   lf         | "\n"
@@ -41,14 +66,18 @@ table Ending | text: Str {
 
 fn Line.text(self) -> Text {
   names = if @pair is some((from, to)) { "{"abc"[from..=from]} {"abc"[to..=to]}" } else { "" }
+  via = if @pair is not none and @via is some(node) { "  via\t{"abc"[node..=node]}" } else { "" }
   indent = if @is_indented { " \t" } else { "" }
   comment = if @has_comment { " # a b" } else { "" }
-  "{indent}{names}{comment}{@ending.text}"
+  "{indent}{names}{via}{comment}{@ending.text}"
 }
 
 test "however a list is laid out, it's read as just the pairs that were written" (
   lines: List<Line>,
 ) {
-  written = lines.filter_map(line => line.pair).map(((from, to)) => (Int(from), Int(to)))
-  expect parse_text(lines.map(line => line.text()).join("")) == written
+  written = lines.filter_map(line => line.pair.map(((source, destination)) => {
+    Pair { source, destination, via: line.via }
+  }))
+
+  expect parse(lines.map(line => line.text()).join(""), network("abc", [])) == written
 }

@@ -17,7 +17,7 @@ const patience_when_canceled = 1s
 const poll_interval = 50ms
 
 pub data ProbeProgram {
-  command: Command,  // Each probe adds its source and its destination.
+  command: Command,  // Each probe adds its source, its destination and any `via` node.
   timeout: Duration,
   grace: Duration,  // between SIGTERM and SIGKILL
 }
@@ -347,14 +347,13 @@ fn Run.launch(edit self, probe: ProbeId) {
   claim after exec.start returned _ { Exec.adopted never called }
   claim if @attempts.get(probe) is some(attempt) { survivors.is_latest_list(attempt.earlier) }
 
-  source = exec.any_argument(@nodes[@pairs[probe].source])
-  destination = exec.any_argument(@nodes[@pairs[probe].destination])
+  names = exec.any_argument(probe_arguments(@nodes, @pairs[probe]))
 
   // A tree has ended only when all of its processes have, so a script's helpers can't go on using
   // the links after they're freed.
   options = exec.Start { output: :pipe, error: :pipe, group: :tree(@program.grace) }
   earlier = Earlier.list_now()
-  started = exec.start("{@program.command} {source} {destination}", options)
+  started = exec.start("{@program.command} {names}", options)
   if started is :failed(:too_many | :busy) and not @attempts.is_empty() {
     @is_system_full = true
     return
@@ -364,6 +363,12 @@ fn Run.launch(edit self, probe: ProbeId) {
   @next_up = none
   stop = exec.StopOptions { grace: @program.grace }
   if not @processes.add(probe, started, @program.timeout, stop) { panic("a probe ran twice") }
+}
+
+fn probe_arguments(nodes: [Text], pair: Pair) -> List<Text> {
+  var names: List<Text> = [nodes[pair.source], nodes[pair.destination]]
+  if pair.via is some(node) { names.push(nodes[node]) }
+  names
 }
 
 fn Run.wait_for_events(edit self, limit: Duration) {
