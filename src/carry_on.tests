@@ -5,7 +5,8 @@ import ./helpers { network }
 // Few enough names that drawn lines often match. No node is named "gone", and z has no link.
 type Node = a | b | z | gone
 type Way = direct | around | backwards | empty | joined
-data Listing { from: Node, to: Node } where from is not :gone and to is not :gone
+type Via = c | d
+data Listing { from: Node, to: Node, via: Via? = none } where from is not :gone and to is not :gone
 data Line { from: Node, to: Node, way: Way, result: Verdict }
 
 table links_of(way: Way) -> List<Text> {
@@ -16,23 +17,27 @@ table links_of(way: Way) -> List<Text> {
   :joined    => ["ac,cb"]
 }
 
-table way_now(from: Node, to: Node) -> Way? {
-  :a | :b => :direct
-  :b | :a => :backwards
-  :a | :a => :empty
-  :b | :b => :empty
-  :z | :z => :empty
-  _  | _  => none
+// This is none if the listing has no path, or one that no line has.
+table way_now(from: Node, to: Node, via: Via?) -> Way? {
+  :a | :b | none or some(:c) => :direct
+  :a | :b | some(:d)         => :around
+  :b | :a | none or some(:c) => :backwards
+  :a | :a | none             => :empty
+  :b | :b | none             => :empty
+  :z | :z | none             => :empty
+  _  | _  | _                => none
+}
+
+fn Listing.suitable_line(self) -> Line? {
+  Line { from: @from, to: @to, way: try way_now(@from, @to, @via), result: :measured }
 }
 
 // The ticket's rule, one listing at a time.
 fn line_for(listings: [Listing], number: Int, lines: [Line]) -> Int? {
-  listing = listings[number]
-  way = try way_now(listing.from, listing.to)
-  suitable = Line { from: listing.from, to: listing.to, way, result: :measured }
+  suitable = try listings[number].suitable_line()
   such_lines = List.filled_by(lines.size, i => i).filter(i => lines[i] == suitable)
-  last_lines = such_lines.last_items(listings.count(other => other == listing))
-  last_lines.get(listings[..number].count(other => other == listing))
+  last_lines = such_lines.last_items(listings.count(other => other.suitable_line() == suitable))
+  last_lines.get(listings[..number].count(other => other.suitable_line() == suitable))
 }
 
 fn expect_model(listings: [Listing], lines: [Line]) {
@@ -40,6 +45,7 @@ fn expect_model(listings: [Listing], lines: [Line]) {
   pairs = listings.map(listing => Pair {
     source: square.node_named(listing.from.name),
     destination: square.node_named(listing.to.name),
+    via: listing.via.map(node => square.node_named(node.name)),
   })
 
   entries = List.filled_by(lines.size, i => Entry {
@@ -79,6 +85,20 @@ test "so do pairs with more lines than listings, as many, and fewer" {
   expect_model(
     List.filled_by(each(0..7), i => listings[i % 2]),
     List.filled_by(each(0..14), i => lines[i % 4]),
+  )
+}
+
+test "listings with one path share its lines, with or without via" {
+  vias: List<Via?> = [:c, :d, none]
+  ways: List<Way> = [:direct, :around]
+  expect_model(
+    List.filled_by(each(0..7), i => Listing { from: :a, to: :b, via: vias[i % 3] }),
+    List.filled_by(each(0..10), i => Line {
+      from: :a,
+      to: :b,
+      way: ways[i % 2],
+      result: :measured,
+    }),
   )
 }
 

@@ -23,10 +23,18 @@ table Behavior    | ends: Duration | result: Str | detail: Str {
 const helper_life = 23s
 const time_to_notice_helper_exit = 50ms
 
-data Request { from: Node, to: Node, behavior: Behavior }
+data Request { from: Node, to: Node, via: Node? = none, behavior: Behavior }
 type Requests = List<Request> where it.size <= 12
 
 fn Request.names(self) -> Text { "{letter(@from)} {letter(@to)}" }
+
+fn Request.arguments(self) -> Text {
+  if @via is some(node) { "{@names()} {letter(node)}" } else { @names() }
+}
+
+fn Request.line(self) -> Text {
+  if @via is some(node) { "{@names()} via {letter(node)}" } else { @names() }
+}
 
 // Each request's probe prints its own figure, whether or not it goes on to finish properly.
 fn figure_of(number: Int) -> Text { "{900 + number}.5" }
@@ -52,7 +60,7 @@ fn sleep_through_sigterm(time: Duration) {
   _ = sockets.ignore_signals([:term], () => tasks.sleep(time))
 }
 
-// The main function of a simulated probe or helper. Each is given a source and a destination.
+// The main function of a simulated probe or helper. Each is given a request's arguments.
 fn play(program: Str, requests: [Request]) -> u8 {
   if program == "helper" {
     sleep_through_sigterm(helper_life)
@@ -60,13 +68,14 @@ fn play(program: Str, requests: [Request]) -> u8 {
   }
 
   // A pair that's listed twice is probed in the list's order.
-  [from, to] = Env.args() else panic("a probe gets a source and a destination")
-  listings = List.filled_by(requests.size, i => i).filter(i => requests[i].names() == "{from} {to}")
+  names = Env.args().map(argument => copy argument.text())
+  listings =
+    List.filled_by(requests.size, i => i).filter(i => requests[i].arguments() == names.join(" "))
   number = Diary.note_start(listings, Clock.monotonic()) else panic("nobody asked for this probe")
   behavior = requests[number].behavior
   Console.print(figure_of(number))
   if behavior is :leaves_helper {
-    helper = exec.start_detached("helper {exec.any_argument(from)} {exec.any_argument(to)}")
+    helper = exec.start_detached("helper {exec.any_argument(names)}")
     expect helper is :started(_)
   }
 
@@ -162,14 +171,14 @@ fn expected_line(number: Int, request: Request, journey: Journey, start: Duratio
 
 fn expect_run(wiring: Wiring, servers: [Node], requests: [Request]) {
   network = model.Network.of(wiring, servers)
-  journeys = requests.map(request => network.route(request.from, request.to, none))
+  journeys = requests.map(request => network.route(request.from, request.to, request.via))
   var links_of = Map<Text, List<Text>>()
   for i, journey in journeys {
-    if journey is :crosses(links) { links_of[requests[i].names()] = links }
+    if journey is :crosses(links) { links_of[requests[i].arguments()] = links }
   }
 
   json = network.json()
-  list = requests.map(request => request.names()).join("\n")
+  list = requests.map(request => request.line()).join("\n")
   var result = CommandResult {}
   scenarios.run(
     prober.main,
@@ -217,7 +226,25 @@ test "on any network, each line says what its own probe did, and no link is shar
   servers: FewServers,
   requests: Requests,
 ) with scenarios {
-  expect_run(ring() + extra, servers, requests)
+  // Many drawn detours are unreachable, so each list is also tried without them, which is busier.
+  has_detours = each(false, true)
+  listed = requests.map(request => Request {
+    ..request,
+    via: if has_detours { request.via } else { none },
+  })
+
+  expect_run(ring() + extra, servers, listed)
+}
+
+test "the same goes for probes that are steered both ways around the ring" with scenarios {
+  requests = List.filled_by(36, i => Request {
+    from: i / 6,
+    to: (i / 6 + 3) % 6,
+    via: i % 6,
+    behavior: Behavior.all[i % 7],
+  })
+
+  expect_run(ring(), servers: [], requests)
 }
 
 test "the same goes for a long list with each kind of probe" with scenarios {
