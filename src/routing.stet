@@ -33,6 +33,8 @@ pub type DeadEnd =
 // Returns the route of each pair, in order.
 pub fn find_routes(topology: Topology, pairs: [Pair]) -> List<Route> {
   claim result.size == pairs.size
+
+  // A path joins its pair's ends, repeats no link, and never misses its `via` node.
   claim every i, route in result {
     if route is :path(path) { is_path(topology.links, pairs[i], path) }
   }
@@ -44,7 +46,8 @@ pub fn find_routes(topology: Topology, pairs: [Pair]) -> List<Route> {
     }
   }
 
-  // The path is the one that traffic takes, and "unreachable" means that it never arrives.
+  // The path is the one that traffic takes, and "unreachable" means that a leg never arrives, or
+  // that the two together aren't a path.
   claim every i, route in result { is_routed(topology, pairs[i], route) }
 
   legs = pairs.map(pair => pair.first_leg()) + pairs.map(pair => pair.second_leg())
@@ -54,6 +57,13 @@ pub fn find_routes(topology: Topology, pairs: [Pair]) -> List<Route> {
 
 // Returns the pair's route, given those of its two legs.
 fn join_legs(topology: Topology, pair: Pair, first: Route, second: Route) -> Route {
+  proved require is_sound(topology, pair.first_leg(), first)
+  proved require is_sound(topology, pair.second_leg(), second)
+  claim is_routed(topology, pair, result)
+  claim if result is :path(path) {
+    is_path(topology.links, pair, path) and is_way(topology, pair.source, path, pair.destination)
+  }
+
   node = pair.via else return first
   :path(to_node) = first else return first
   :path(from_node) = second else return second
@@ -66,16 +76,15 @@ fn join_legs(topology: Topology, pair: Pair, first: Route, second: Route) -> Rou
     return :unreachable(:crosses_twice(repeated))
   }
 
+  proof leads_on(topology.links, pair.source, to_node, node, from_node, pair.destination)
+  proof way_goes_on(topology, pair.source, to_node, node, from_node, pair.destination)
   :path(to_node + from_node)
 }
 
 // Returns the route of each leg, in order.
 fn route_legs(topology: Topology, legs: [Leg]) -> List<Route> {
   claim result.size == legs.size
-  claim every i, route in result {
-    is_leg_routed(topology, legs[i], route)
-      and if route is :path(path) { is_leg_path(topology.links, legs[i], path) }
-  }
+  claim every i, route in result { is_sound(topology, legs[i], route) }
 
   // A destination's table takes a search of the whole network, so its legs share one.
   var routes = List<Route?>.filled(legs.size, none)
@@ -180,6 +189,7 @@ fn follow(topology: Topology, next_links: [LinkId?], leg: Leg) -> Route {
   proved require is_table(topology.links, next_links)
   claim if result is :path(path) { is_leg_path(topology.links, leg, path) }
   claim follows(topology, next_links, leg, result)
+  claim if leg.source == leg.destination { result is :path(path) and path.is_empty() }
 
   links = topology.links
   var path = List<LinkId>(), at = leg.source, visited = Set.of([leg.source])
@@ -225,6 +235,9 @@ fn follow(topology: Topology, next_links: [LinkId?], leg: Leg) -> Route {
 
 pub spec fn is_path(links: [Link], pair: Pair, path: [LinkId]) -> Bool {
   is_leg_path(links, Leg { source: pair.source, destination: pair.destination }, path)
+    and if pair.via is some(node) {
+      node == pair.source or any id in path { id < links.size and links[id].touches(node) }
+    }
 }
 
 spec fn is_leg_path(links: [Link], leg: Leg, path: [LinkId]) -> Bool {
@@ -268,7 +281,42 @@ spec fn is_table(links: [Link], next_links: [LinkId?]) -> Bool {
 
 // Whether `route` is what becomes of the pair's traffic under the routing that README.md describes.
 pub spec fn is_routed(topology: Topology, pair: Pair, route: Route) -> Bool {
-  is_leg_routed(topology, Leg { source: pair.source, destination: pair.destination }, route)
+  node = pair.via else return is_leg_routed(
+    topology,
+    Leg { source: pair.source, destination: pair.destination },
+    route,
+  )
+
+  any first: Route {
+    any second: Route {
+      is_leg_routed(topology, Leg { source: pair.source, destination: node }, first)
+        and is_leg_routed(topology, Leg { source: node, destination: pair.destination }, second)
+        and is_joined(topology, pair, node, first, second, route)
+    }
+  }
+}
+
+// Whether `route` is the first leg that never arrives, or else both legs in turn, or else a true
+// reason why those aren't a path.
+spec fn is_joined(
+  topology: Topology,
+  pair: Pair,
+  node: NodeId,
+  first: Route,
+  second: Route,
+  route: Route,
+) -> Bool {
+  :path(to_node) = first else return route == first
+  :path(from_node) = second else return route == second
+  match route {
+    :path(path) => path == to_node + from_node
+    :unreachable(:via_server(server)) => server == node
+      and topology.is_server.get(node) == true
+      and node != pair.source
+      and node != pair.destination
+    :unreachable(:crosses_twice(id)) => to_node.has(id) and from_node.has(id)
+    :unreachable(:no_route(_) | :loops_at(_)) => false
+  }
 }
 
 spec fn is_leg_routed(topology: Topology, leg: Leg, route: Route) -> Bool {

@@ -3,29 +3,71 @@ part of routing
 
 // Only a static route can keep traffic from a destination that some way leads to, around any
 // servers.
+proof fn connected_leg_gets_a_path(topology: Topology, leg: Leg, route: Route, way: [LinkId]) {
+  require is_leg_routed(topology, leg, route)
+  require is_way(topology, leg.source, way, leg.destination)
+  require every key, _ in topology.static_routes { key.1 != leg.destination }
+  claim route is :path(_)
+
+  prove every costs: List<Int?> {
+    every next_links: List<LinkId?> {
+      if are_least_costs(topology, leg.destination, costs)
+          and is_routing(topology, leg.destination, costs, next_links) {
+        costs.get(leg.source) is some(some(cost))
+          and arrives(topology, next_links, leg.source, leg.destination, cost)
+      }
+    }
+  } by {
+    start_has_a_cost(topology, leg.destination, costs, leg.source, way, leg.destination)
+    if costs.get(leg.source) is some(some(cost)) {
+      arrives_within_its_cost(topology, leg.destination, costs, next_links, leg.source, cost)
+    }
+  }
+}
+
+// So a pair without `via` gets a path, if such a way joins its ends.
 pub proof fn connected_pair_gets_a_path(
   topology: Topology,
   pair: Pair,
   route: Route,
   way: [LinkId],
 ) {
-  require is_routed(topology, pair, route)
+  require pair.via is none, is_routed(topology, pair, route)
   require is_way(topology, pair.source, way, pair.destination)
   require every key, _ in topology.static_routes { key.1 != pair.destination }
   claim route is :path(_)
 
-  prove every costs: List<Int?> {
-    every next_links: List<LinkId?> {
-      if are_least_costs(topology, pair.destination, costs)
-          and is_routing(topology, pair.destination, costs, next_links) {
-        costs.get(pair.source) is some(some(cost))
-          and arrives(topology, next_links, pair.source, pair.destination, cost)
-      }
-    }
+  connected_leg_gets_a_path(topology, pair.first_leg(), route, way)
+}
+
+// With `via`, and such a way for each leg, all that can go wrong is joining the two.
+pub proof fn connected_legs_both_arrive(
+  topology: Topology,
+  pair: Pair,
+  node: NodeId,
+  route: Route,
+  way_there: [LinkId],
+  way_on: [LinkId],
+) {
+  require pair.via == node, is_routed(topology, pair, route)
+  require is_way(topology, pair.source, way_there, node)
+  require is_way(topology, node, way_on, pair.destination)
+  require every key, _ in topology.static_routes { key.1 != node and key.1 != pair.destination }
+  claim route is :path(_) | :unreachable(:via_server(_) | :crosses_twice(_))
+
+  prove every first: Route {
+    if is_leg_routed(topology, pair.first_leg(), first) { first is :path(_) }
   } by {
-    start_has_a_cost(topology, pair.destination, costs, pair.source, way, pair.destination)
-    if costs.get(pair.source) is some(some(cost)) {
-      arrives_within_its_cost(topology, pair.destination, costs, next_links, pair.source, cost)
+    if is_leg_routed(topology, pair.first_leg(), first) {
+      connected_leg_gets_a_path(topology, pair.first_leg(), first, way_there)
+    }
+  }
+
+  prove every second: Route {
+    if is_leg_routed(topology, pair.second_leg(), second) { second is :path(_) }
+  } by {
+    if is_leg_routed(topology, pair.second_leg(), second) {
+      connected_leg_gets_a_path(topology, pair.second_leg(), second, way_on)
     }
   }
 }
@@ -114,13 +156,16 @@ spec fn stays_in(
   }
 }
 
+spec fn is_sound(topology: Topology, leg: Leg, route: Route) -> Bool {
+  is_leg_routed(topology, leg, route)
+    and if route is :path(path) {
+      is_leg_path(topology.links, leg, path) and (leg.source != leg.destination or path.is_empty())
+    }
+}
+
 spec fn are_right_so_far(topology: Topology, legs: [Leg], routes: [Route?]) -> Bool {
   every i, found in routes {
-    if found is some(route) {
-      i < legs.size
-        and is_leg_routed(topology, legs[i], route)
-        and if route is :path(path) { is_leg_path(topology.links, legs[i], path) }
-    }
+    if found is some(route) { i < legs.size and is_sound(topology, legs[i], route) }
   }
 }
 
@@ -163,5 +208,48 @@ proof fn stays_trapped(
       and next_node(topology.links, next_links, at) is some(next)
       and may_enter(topology, destination, next) {
     stays_trapped(topology, next_links, trap, next, destination, hops - 1)
+  }
+}
+
+// Links that lead to a node, and then links that lead on from it, join up too.
+proof fn leads_on(
+  links: [Link],
+  start: Int,
+  first: [LinkId],
+  node: Int,
+  second: [LinkId],
+  end: Int,
+) {
+  require leads_to(links, start, first, node), leads_to(links, node, second, end)
+  claim leads_to(links, start, first + second, end)
+  decreases second.size
+
+  if second.last() is some(id) and links.get(id) is some(link) {
+    earlier = second[..second.size - 1]
+    from = if end == link.b and leads_to(links, node, earlier, link.a) { link.a } else { link.b }
+    leads_on(links, start, first, node, earlier, from)
+    prove (first + second)[..first.size + second.size - 1] == first + earlier
+  }
+}
+
+// Two ways make one, unless they meet at a server between its ends.
+proof fn way_goes_on(
+  topology: Topology,
+  start: Int,
+  first: [LinkId],
+  node: Int,
+  second: [LinkId],
+  end: Int,
+) {
+  require is_way(topology, start, first, node), is_way(topology, node, second, end)
+  require first.is_empty() or second.is_empty() or topology.is_server.get(node) != true
+  claim is_way(topology, start, first + second, end)
+  decreases second.size
+
+  if second.last() is some(id) and topology.links.get(id) is some(link) {
+    earlier = second[..second.size - 1]
+    from = if end == link.b { link.a } else { link.b }
+    way_goes_on(topology, start, first, node, earlier, from)
+    prove (first + second)[..first.size + second.size - 1] == first + earlier
   }
 }
