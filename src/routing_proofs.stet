@@ -228,7 +228,6 @@ proof fn leads_on(
     earlier = second[..second.size - 1]
     from = if end == link.b and leads_to(links, node, earlier, link.a) { link.a } else { link.b }
     leads_on(links, start, first, node, earlier, from)
-    prove (first + second)[..first.size + second.size - 1] == first + earlier
   }
 }
 
@@ -250,6 +249,5 @@ proof fn way_goes_on(
     earlier = second[..second.size - 1]
     from = if end == link.b { link.a } else { link.b }
     way_goes_on(topology, start, first, node, earlier, from)
-    prove (first + second)[..first.size + second.size - 1] == first + earlier
   }
 }
