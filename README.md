@@ -38,13 +38,38 @@ but passes nothing on, even if a static route leads into it. Any node that isn't
 forward, so a server that's cabled to two switches could pass for a way between them. The prober
 would then reserve the wrong links, and report two probes that shared a real one as measured.
 
-**The pairs** are a source and a destination on each line, and `#` begins a comment. Probes start in
-this order, but one that's blocked doesn't hold up the rest.
+**The pairs** are a source and a destination on each line, which may end with `via NODE`, and `#`
+begins a comment. Probes start in this order, but one that's blocked doesn't hold up the rest.
 
 **The probe program** comes after the options, with any arguments of its own. It's run as
 `PROGRAM [ARGUMENT...] SOURCE DESTINATION`, and has to exit with 0 and print the Mbit/s as its last
 line. After `--timeout` (60s by default) it gets SIGTERM, and after `--grace` (2s) more, it and all
 that it started are killed.
+
+## Probing by way of a node
+To test links that the usual way leaves out, such as those to a second spine, name a node for the
+traffic to pass. On the example's network, this list:
+
+    web1 db1 via relay
+    web1 web2 via relay
+    web1 db1 via db2
+
+gives:
+
+    SOURCE  DESTINATION  RESULT       MBIT/S  WAITED/S  PATH                                  DETAIL
+    web1    db1          measured      941.2     0.000  web1-up,west-relay,relay-east,db1-up
+    web1    web2         unreachable       -     0.000  -                                     the path would cross west-relay twice
+    web1    db1          unreachable       -     0.000  -                                     db2 is a server, and passes nothing on
+
+The traffic goes to the node as if that were its destination, and then on as if that were its source.
+Costs, ties and static routes apply to each leg, and PATH has the first leg's links, then the second's.
+The node may be the source, the destination, or on the usual way already. The pair is unreachable if
+a leg is, if the node is a server other than the pair's own two, or if the legs share a link, as they
+may for two servers on one switch.
+
+The probe is run as `PROGRAM [ARGUMENT...] SOURCE DESTINATION NODE`. **The prober trusts the probe to
+do the steering.** It reserves and reports the path through the node, and can't see where the traffic
+goes. A probe that ignores NODE would measure other links, perhaps while another probe is on them.
 
 ## Saving results, and carrying on
 With `--results FILE`, the same command, run again, finishes the job. FILE is created if it's missing,
@@ -55,7 +80,8 @@ and gets a line of JSON as each probe ends, whether it was measured, failed or t
 A pair isn't probed again if FILE has a `measured` line with its source, its destination and the path
 that the topology now gives it. Its row has the saved figure and waiting time, and says `from an
 earlier run`. The other pairs are probed as usual, including those that failed. A pair that's listed
-n times takes its last n such lines.
+n times takes its last n such lines. Listings with the same source, destination and path count as one
+pair, with or without `via`, which isn't saved.
 
 **A new survey needs a new file.** Neither the probe program nor a line's age is compared, so last
 year's figures would be reported as readily as today's.
@@ -76,13 +102,19 @@ Two probes can still meet on a link that the prober didn't reserve, and both be 
   ways that cost the same (ECMP), a probe may take another. Describe such ways as one link.
 - **The way back.** It reserves only the way from source to destination, in both directions. If a tie
   or a static route sends the acknowledgements back over other links, another probe may be on those.
+  So it may be if a probe steers its traffic by way of a node, but not the acknowledgements.
 
 ## How sure you can be
 ### Proved, for every input
 **Paths.** A path is a connected sequence of links from its source to its destination, with no link
 repeated and no server anywhere but at its two ends, and it's the one that the routing above chooses.
-A pair is called unreachable only if its traffic would never arrive. If some way between the two
-nodes avoids other servers, and no static route is for that destination, it gets a path.
+A pair without `via` is called unreachable only if its traffic would never arrive. If some way between
+the two nodes avoids other servers, and no static route is for that destination, it gets a path.
+
+**By way of a node.** A pair with `via` is never probed, or given a saved figure, on a path that misses
+its node. Its path is its first leg and then its second, each routed as such a pair would be. It's
+called unreachable only if a leg's traffic would never arrive, the node is a server that isn't one of
+its ends, or the legs share a link.
 
 **Links.** Two probes that have been started, and aren't known to have exited, never have a link in
 common. A probe that timed out or was killed keeps its links until the system lists no leftover
@@ -113,6 +145,7 @@ leaves its result as it was. No other pair is marked as from an earlier run.
   unchanged is only tested.
 - They take Stet's libraries and the system at their word on whether a process started, when it has
   exited, how it ended, and which processes are left over.
+- A path is the one that the prober reserves and reports. Nothing checks that a probe's traffic takes it.
 - They don't say that the program finishes, or that it never panics.
 
 ### Checked at run time
@@ -120,17 +153,17 @@ leaves its result as it was. No other pair is marked as from an earlier run.
 - The cost of each cheapest way is in range, which the proof about paths relies on.
 
 ### Only tested
-- That the processes do what the prober believes: each gets its own pair, is stopped at its timeout
-  along with its helpers, and is gone before its links are used again. Simulated runs check at every
-  step that no two share a link, on drawn networks and with faults injected. Thousands of real
-  probes check it too, including some with helpers and one that outlives SIGKILL.
+- That the processes do what the prober believes: each gets its own pair and any `via` node, is stopped
+  at its timeout along with its helpers, and is gone before its links are used again. Simulated runs
+  check at every step that no two share a link, on drawn networks and with faults injected. Thousands
+  of real probes check it too, including some with helpers and one that outlives SIGKILL.
 - That the probes and their helpers die when the prober gets SIGKILL. Real ones check it, with helpers
   that ignore SIGTERM and have left their process group.
 - That each probe keeps its own list of older processes. Also how soon a leftover process's exit is
   noticed, and how long it's waited for.
 - That attending to the running probes doesn't hold up the next start.
 - That each line has its own probe's figure, path, waiting time and detail, including the node at
-  which unreachable traffic ends up.
+  which unreachable traffic ends up, and which reason is given when there are several.
 - That a pair which has a saved figure takes it, which line it takes, and its saved waiting time. A
   slow model checks those.
 - Telling a line that was cut off from a whole or a bad one, refusing a file untouched, and keeping a

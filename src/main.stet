@@ -16,8 +16,8 @@ import ./survivors { Survivors }
 import ./topology { Topology }
 
 // Measures throughput between pairs of servers, and never runs two probes on one link at once.
-// Each probe is PROGRAM [ARGUMENT...] SOURCE DESTINATION [NODE], and prints Mbit/s as its last
-// line.
+// Each probe is PROGRAM [ARGUMENT...] SOURCE DESTINATION, followed by any via NODE.
+// It prints Mbit/s as its last line.
 data Options {
   topology: cli.File,      // the network's nodes, links and routes, as JSON
   pairs: cli.File,         // SOURCE DESTINATION [via NODE] on each line
