@@ -112,9 +112,9 @@ A pair without `via` is called unreachable only if its traffic would never arriv
 the two nodes avoids other servers, and no static route is for that destination, it gets a path.
 
 **By way of a node.** A pair with `via` is never probed, or given a saved figure, on a path that misses
-its node. Its path is its first leg and then its second, each routed as such a pair would be. It's
-called unreachable only if a leg's traffic would never arrive, the node is a server that isn't one of
-its ends, or the legs share a link.
+its node. Its path is its first leg and then its second, each routed as a pair without `via` would
+be. It's called unreachable only if a leg's traffic would never arrive, the node is a server that isn't
+one of its ends, or the legs share a link.
 
 **Links.** Two probes that have been started, and aren't known to have exited, never have a link in
 common. A probe that timed out or was killed keeps its links until the system lists no leftover
