@@ -111,33 +111,33 @@ repeated and no server anywhere but at its two ends, and it's the one that the r
 A pair without `via` is called unreachable only if its traffic would never arrive. If some way between
 the two nodes avoids other servers, and no static route is for that destination, it gets a path.
 
-**By way of a node.** A pair with `via` is never probed, or given a saved figure, on a path that misses
-its node. Its path is its first leg and then its second, each routed as a pair without `via` would
-be. It's called unreachable only if a leg's traffic would never arrive, the node is a server that isn't
-one of its ends, or the legs share a link.
+**By way of a node.** The path of a pair with `via` never misses its node. It's the first leg and then
+the second, each routed as a pair without `via` would be. The pair is called unreachable only if a
+leg's traffic would never arrive, the node is a server that isn't one of its ends, or the legs share
+a link.
 
 **Links.** Two probes that have been started, and aren't known to have exited, never have a link in
 common. A probe that timed out or was killed keeps its links until the system lists no leftover
-process that could be its own. The older ones, which can't be, are listed just before it starts.
+process, apart from those that were there just before it started.
 
 **Waiting.** The prober never chooses to wait for an exit while a probe could start, unless the
 system refused its latest attempt to start one. Between any two starts it attends to the running
 probes, which is when timeouts are enforced.
 
-**Results.** Unless it's interrupted, the prober goes on until every probe has ended, or shares a
-link with one that's reported as possibly still running. Only such a probe is reported as held up by
-one that wouldn't exit. The report's table has one row for each pair, with that pair's result, and
-a throughput only if that's "measured". A probe's ending counts as measured only if it exited with 0
-and had nothing left to kill. Once a probe has a result, the rest of the probing can't change it.
+**Results.** The report has one row for each pair, which says whether that pair was measured, failed,
+timed out or was unreachable. Only a measured row has a figure, and a probe counts as measured only
+if it exited with 0 and left nothing to kill. Once a probe has a result, the rest of the probing can't
+change it. Unless it's interrupted, the prober gives up on a probe only if it needs a link that's held
+by one that may still be running, and it gives that reason for no other probe.
 
-**Saving.** Each probe that ends is handed over for saving once, with its own pair, path and result,
-before its links are freed. The line that's made from those names that pair and path, is "measured"
-only if the probe was, and reads back with exactly its figure. All that the prober ever asks to have
-cut from the file is a last line that has no line end.
+**Saving.** When the prober learns that a probe has ended, it hands the result over for saving, once,
+before it frees the links. The line that's made from a result names its pair and path, says "measured"
+only if the probe was, and reads back with exactly its figure. The prober never asks to cut anything
+from the file but a last line that has no line end.
 
-**Carrying on.** A saved figure is given only to a pair with its own source, destination and path,
-unchanged, and to one listing at most. That pair gets no probe and holds no link, and the probing
-leaves its result as it was. No other pair is marked as from an earlier run.
+**Carrying on.** A saved figure is given only to a pair with the same source, destination and path,
+and to one listing at most. That pair keeps the figure exactly, gets no probe and holds no link. No
+other pair is marked as from an earlier run.
 
 ### Where the proofs stop
 - They start from the topology, the pairs and the saved lines as they were read, and end at the
@@ -145,7 +145,13 @@ leaves its result as it was. No other pair is marked as from an earlier run.
   unchanged is only tested.
 - They take Stet's libraries and the system at their word on whether a process started, when it has
   exited, how it ended, and which processes are left over.
-- A path is the one that the prober reserves and reports. Nothing checks that a probe's traffic takes it.
+- They don't say that a probe that finished properly is always reported as measured. If a signal stops
+  the run, some that had already finished can be reported and saved as interrupted
+  ([REVIEWS.md](REVIEWS.md)).
+- A path is the one that the prober reserves. Nothing checks that a probe's traffic takes it, or that
+  the traffic stops when the probe's own processes do, as it may not if a remote server sends it.
+- A saved path is compared only by its links' names. If you move a link and keep its name, a pair can
+  get a figure that was measured on the old cabling, even one that missed its `via` node.
 - They don't say that the program finishes, or that it never panics.
 
 ### Checked at run time
@@ -162,8 +168,8 @@ leaves its result as it was. No other pair is marked as from an earlier run.
 - That each probe keeps its own list of older processes. Also how soon a leftover process's exit is
   noticed, and how long it's waited for.
 - That attending to the running probes doesn't hold up the next start.
-- That each line has its own probe's figure, path, waiting time and detail, including the node at
-  which unreachable traffic ends up, and which reason is given when there are several.
+- That each row of the report shows its own probe's figure, path, waiting time and detail, including
+  the node at which unreachable traffic ends up, and which reason is given when there are several.
 - That a pair which has a saved figure takes it, which line it takes, and its saved waiting time. A
   slow model checks those.
 - Telling a line that was cut off from a whole or a bad one, refusing a file untouched, and keeping a
