@@ -127,8 +127,8 @@ probes, which is when timeouts are enforced.
 **Results.** The report has one row for each pair, which says whether that pair was measured, failed,
 timed out or was unreachable. Only a measured row has a figure, and a probe counts as measured only
 if it exited with 0 and left nothing to kill. Once a probe has a result, the rest of the probing can't
-change it. Unless it's interrupted, the prober gives up on a probe only if it needs a link that's held
-by one that may still be running, and it gives that reason for no other probe.
+change it. Unless the run is interrupted, every probe gets its turn, except one whose link is held by
+a probe that wouldn't exit. No other is reported as held up that way.
 
 **Saving.** When the prober learns that a probe has ended, it hands the result over for saving, once,
 before it frees the links. The line that's made from a result names its pair and path, says "measured"
