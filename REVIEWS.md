@@ -94,3 +94,109 @@ These lose work, or leave a pair unmeasured:
   links, and none met another. Every figure reached its own row. Sixty SIGKILLs left no helper.
 - A results file that's moved, removed, emptied, replaced, added to, linked or in use by another run.
   Also `nohup`, a closed or full output, and removing the prober's own file during a run.
+
+## 2027-01-07, a second review, at eaff1f1
+The code is the same as in the review above, so its two bugs are still open, and the numbering goes on
+from there. Two more were found in the built program. Both depend on timing, so each script repeats
+until it sees its bug.
+
+### Bug 3: stopping the whole job can save a cut-short figure as measured
+**Input.** The probe prints its figure so far, 12, and exits with 0 if it gets SIGTERM. Left to finish,
+it prints 940. Halfway through, the prober gets SIGTERM, and straight afterwards so does every process
+under it, as when a service manager stops the job. Then the same command is run again:
+
+    python3 - <<'END'
+    import contextlib, json, os, signal, subprocess, time
+    ends = [(f"a{i}", f"b{i}") for i in range(100)]
+    json.dump({"nodes": [n for e in ends for n in e],
+               "links": [{"name": a + b, "between": [a, b]} for a, b in ends]}, open("net.json", "w"))
+    open("pairs.txt", "w").write("".join(f"{a} {b}\n" for a, b in ends))
+    command = "tmp/main --topology net.json --pairs pairs.txt --results r.jsonl sh -c".split()
+    command += ['trap "echo 12; exit 0" TERM; sleep 3 & echo $PPID $$ $! >> pids; wait; echo 940']
+    for attempt in range(50):
+        open("pids", "w"); open("r.jsonl", "w")
+        p = subprocess.Popen(command, stdout=subprocess.DEVNULL); time.sleep(1.5)
+        for pid in [p.pid] + open("pids").read().split():
+            with contextlib.suppress(ProcessLookupError): os.kill(int(pid), signal.SIGTERM)
+        p.wait()
+        if "measured" in open("r.jsonl").read(): break
+    print("attempts:", attempt + 1, "exit code:", subprocess.run(command).returncode)
+    END
+
+**Right answer.** The first run saves every probe as `failed`, with `interrupted`, and the second
+measures 940 for each. All were still running when the prober got its signal, and NOTES.md says that
+after a signal "the probes that hadn't ended are reported as failed". Rule 6 allows no figure from a
+probe that didn't finish properly.
+
+**What it did.** It saved 1 to 4 of the pairs as `measured`, with 12. The second run didn't probe those
+again, and exited with 0, so the wrong figures stay in the survey with no warning:
+
+    a1      b1           measured      12     0.000  a1b1    from an earlier run
+
+- The script showed it five times of five, after 3 to 10 attempts. In another trial it was 8 probes of 10.
+- It wasn't seen if only the prober was signaled, or only the prober and each probe's first process,
+  or if the others were signaled 1 ms or more after the prober.
+
+### Bug 4: pausing and resuming the job can hang the prober
+**Input.** While probes are being started, the prober's process group gets SIGSTOP and then SIGCONT,
+as from `kill -STOP %1` and `kill -CONT %1`:
+
+    python3 - <<'END'
+    import json, os, signal, subprocess, time
+    ends = [(f"a{i}", f"b{i}") for i in range(40)]
+    json.dump({"nodes": [n for e in ends for n in e],
+               "links": [{"name": a + b, "between": [a, b]} for a, b in ends]}, open("net.json", "w"))
+    open("pairs.txt", "w").write("".join(f"{a} {b}\n" for a, b in ends) * 2000)
+    open("r.jsonl", "w")
+    p = subprocess.Popen("tmp/main --topology net.json --pairs pairs.txt --results r.jsonl".split()
+                         + ["--timeout", "3s", "sh", "-c", "echo 940"], process_group=0)
+    def saves():
+        size = os.path.getsize("r.jsonl")
+        return any(time.sleep(0.005) or os.path.getsize("r.jsonl") > size for _ in range(2000))
+    pauses = 0
+    while saves():
+        os.killpg(p.pid, signal.SIGSTOP); time.sleep(0.01); os.killpg(p.pid, signal.SIGCONT)
+        pauses += 1
+    print("nothing saved for 10 s, after", pauses, "pauses")
+    p.terminate(); time.sleep(70); print("exit code:", p.poll()); p.kill()
+    END
+
+**Right answer.** The run carries on when it's resumed, as NOTES.md says a suspended one does. Timeouts
+are enforced again, and SIGTERM "still prints the report", as README.md says.
+
+**What it did.** It stopped for good, with no message, after 51, 196 and 201 pauses in three runs. It
+started no more probes, and saved nothing for those that had finished. SIGTERM ended it a minute later,
+with no report. `ps` showed a child of the prober that was still stopped, in a process group of its own.
+- In another hang, a probe with a timeout of 20 s was still running after 45 s. Neither a further
+  SIGCONT to the group nor two SIGINTs ended the hang.
+- It's rare: 12 of 3,827 pauses, with probes starting back to back. It never happened with Ctrl-Z's
+  SIGTSTP (16,412 pauses), or with SIGSTOP to the prober alone (4,716).
+
+### For the owner to decide
+Each of these was tried, and may be what you want. The first two can give a wrong figure.
+
+14. **Probes that are signaled before the prober is.** If they then print a figure and exit with 0, all
+    are measured. The prober can't tell, so mending bug 3 won't help. README.md could say that a probe
+    that's cut short mustn't exit with 0.
+15. **A helper that prints last gives the figure.** A probe printed 9 and exited. Its helper then
+    printed 3 and exited with 1, within the grace period. The pair was measured as 3.
+16. **Timeouts run late when many probes run at once,** by up to 0.4 s on 4 cores with 200 to 4,000.
+    With `--timeout 1s`, 21 of 2,000 probes that took 1.3 s were measured.
+17. **The report can be sent to the results file.** `--results r >> r` exits with 0, and the next run
+    refuses the file until the table is deleted from it.
+18. **A script with no `#!` line, or a wrong one,** isn't refused at the start. Every pair fails instead.
+19. **An empty list of pairs** exits with 0, as if a survey had succeeded.
+
+### What else was tried, and held
+- A full mesh of 1,000 servers, carried on from 997,000 saved lines (8 s, 1.5 GB). A million static
+  routes (7 s), a path of 49,999 links, 20,000 probes on one link, and costs that add up past 2^32.
+- 450 runs whose process group got SIGINT, SIGTERM or SIGHUP in a burst of starts. Each reported every
+  pair once. Also SIGTERM with thousands running or in a timeout's grace period, a second Ctrl-C,
+  SIGQUIT and other fatal signals, and starting with signals ignored or blocked.
+- 300 probes that finished while the prober was suspended past their timeout, and 40 slow probes among
+  40 that flood their output.
+- Helpers that keep forking into new sessions, outlive their main thread, or clean up after SIGTERM.
+  The prober as its own probe. No process was left behind.
+- A real terminal, with Ctrl-C, Ctrl-Z and `fg`, and probes that ask for a password.
+- Very long and zero times, odd arguments for the probe, inputs from pipes, and closed standard streams.
+  A results file with CR LF and a byte-order mark, behind a dangling link, or that's one of the inputs.
