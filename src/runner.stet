@@ -210,6 +210,7 @@ pub fn run(
 
   // Nothing else is saved but the endings of probes.
   claim never uses Endings except [Run.handle_ending]
+  claim never uses Run.handle_ending except [Run.wait_for_events]
 
   // A list that's made after a probe has started could have the probe's own survivor in it.
   claim never uses Earlier.list_now except [Run.launch]
@@ -373,6 +374,13 @@ fn probe_arguments(nodes: [Text], pair: Pair) -> List<Text> {
 
 fn Run.wait_for_events(edit self, limit: Duration) {
   claim if @is_system_full { old @is_system_full }
+
+  // A probe gives a figure only if there was still no signal after its ending had been seen.
+  claim before Endings.note(_, _, finding) {
+    if finding.outcome is :measured(_) {
+      after Children.wait returned _ { is_interrupted returned false }
+    }
+  }
 
   has_suspects = @survivors.latest_ending() is not none
   tasks.limit_waits(

@@ -1,0 +1,109 @@
+// Signals the real main while its probes run. Each would give a wrong figure if it were cut short.
+import sim
+import sockets
+import tasks
+import unix
+import server/scenarios { HostProcess, read_file, start_command }
+import ./entry
+import ./helpers { network_json }
+import ./main as prober
+
+with scenarios
+
+const command = "--topology net.json --pairs pairs.txt --results results --timeout 10s probe"
+
+// What a probe does at SIGTERM.
+type Reaction = prints_figure_so_far | exits_with_error | dies | carries_on
+
+// The test's moves are all on whole seconds, so each probe ends well before or after any of them.
+type Seconds = Int where 0 <= it <= 5
+data Probe { seconds: Seconds, reaction: Reaction }
+
+fn Probe.takes(self) -> Duration { 1s * @seconds + 500ms }
+
+// The probe at each position is paired with itself on a node of its own, so all start at once.
+const nodes = "abcdefghijklmnopqrst"
+
+fn play(probes: [Probe]) -> u8 {
+  [node, _] = Env.args() else panic("a probe gets a source and a destination")
+  probe = probes[nodes.find_bytes(node.text()) else panic("nobody asked for this probe")]
+  caught: List<unix.SignalKind> = if probe.reaction is :dies { [] } else { [:term] }
+  if probe.reaction is :carries_on {
+    _ = sockets.ignore_signals(caught, () => tasks.sleep(probe.takes()))
+  } else if sockets.until_signal(caught, 1s, () => tasks.sleep(probe.takes())).1 is not none {
+    Console.print("12")
+    return if probe.reaction is :exits_with_error { 1 } else { 0 }
+  }
+
+  Console.print("940")
+  0
+}
+
+// Starts the prober, and checks that once `moves` has stopped it, just the probes that ended before
+// `stopped_at` have figures, in the report and in the file.
+fn expect_stop(probes: [Probe], stopped_at: Duration, moves: fn(HostProcess)) {
+  network = network_json(nodes, [])
+  list = List.filled_by(probes.size, i => "{nodes[i..i + 1]} {nodes[i..i + 1]}\n").join("")
+  expected = List.filled_by(probes.size, i => {
+    result = if probes[i].takes() < stopped_at { "measured 940" } else { "failed - interrupted" }
+    "{nodes[i..i + 1]} {result}"
+  })
+
+  scenarios.run(
+    prober.main,
+    autostart: false,
+    files: [("net.json", network), ("pairs.txt", list)],
+    other_programs: _ => play(probes),
+    () => {
+      sim.set_max_delay(0ms)
+      process = start_command(command)
+      moves(process)
+      expect process.wait_for_exit(3s) is not none
+      expect process.stdout().lines()[1..].map(row => result_in_row(row)) == expected
+      saved = read_file("results") else panic("there's no results file")
+      expect saved.lines().map(line => result_in_line(line)).sorted() == expected
+    },
+  )
+}
+
+fn result_in_row(row: Str) -> Text {
+  cells = row.words().list()
+  ([cells[0], cells[2], cells[3]] + cells[6..]).join(" ")
+}
+
+fn result_in_line(line: Str) -> Text {
+  found = entry.parse(line)
+  figure = if found.mbits is some(some(mbits)) { "{mbits}" } else { "-" }
+  copy "{found.source} {found.result.name} {figure} {found.detail}".trim()
+}
+
+// Process 0 is the prober, and the probes follow it.
+fn signal_probes(count: Size) {
+  for n in 1..=count {
+    process = HostProcess { n }
+    if process.exit_code() is none { process.signal(:term) }
+  }
+}
+
+type Probes = List<Probe> where it.size <= 6
+type Request = term | int | hup
+
+table signal_for(request: Request) -> unix.SignalKind {
+  :term => :term
+  :int  => :int
+  :hup  => :hup
+}
+
+test "whatever a probe does when the job is stopped, it's interrupted if it hadn't ended" (
+  probes: Probes,
+  seconds: Seconds,
+  request: Request,
+  is_whole_job: Bool,
+) {
+  time = 1s * (1 + seconds)
+  expect_stop(probes, stopped_at: time, process => {
+    scenarios.wait(time)
+    if process.exit_code() is none { process.signal(signal_for(request)) }
+    if is_whole_job { signal_probes(probes.size) }
+  })
+}
