@@ -25,6 +25,7 @@ None.
     line of the results file is ever changed or removed.
 12. A pair with `via` is never probed, or given a saved figure, on a path that misses its node.
 13. A list without `via` gives the same answers as it did before there was `via`.
+14. A probe that was still running when the prober was told to stop never gives a figure.
 
 ## Other rules
 - Routing is least cost plus static routes. Traffic isn't spread over ways that cost the same.
@@ -65,8 +66,10 @@ None.
   that probe's links as a process that outlives SIGKILL does.
 - If the system has no room for another process, the probe starts after the next exit. That isn't
   counted as waiting for links. It fails only if no other probe is running.
-- After a signal, the probes that hadn't ended are reported as failed, with "interrupted", and the
-  program ends by that signal. A second Ctrl-C ends it at once, with no report.
+- After a signal, the probes that hadn't ended are reported as failed, with "interrupted", however
+  they then exit, and even if they were being stopped for a timeout. So is one whose ending the
+  prober hadn't seen yet. The program ends by that signal. A second Ctrl-C ends it at once, with no
+  report.
 - Links are reserved within one run. Two runs at once don't know of each other, unless they name the
   same results file.
 

@@ -6,6 +6,7 @@ import sockets
 import tasks
 import ./carry_on
 import ./entry { Entry }
+import ./interrupts { Interrupts }
 import ./pairs
 import ./report
 import ./results_file { InUse, ResultsFile }
@@ -107,6 +108,7 @@ fn probe_and_report(
   known: [Finding?],
   take watched: Survivors,
   take results: ResultsFile?,
+  take heard: Interrupts,
 ) -> u8 {
   proved require watched.suspects.is_empty()
   proved require routes.size == wanted.size, known.size == wanted.size
@@ -120,7 +122,7 @@ fn probe_and_report(
 
   var saver = Saver { file: results, network }
   findings = with Endings = edit saver {
-    runner.run(program, network, wanted, routes, known, watched)
+    runner.run(program, network, wanted, routes, known, watched, heard)
   }
 
   // Nothing is printed until now, since a slow reader would hold up the probes' timeouts.
@@ -152,8 +154,10 @@ fn run(options: Options) -> u8 {
   known = carry_on.earlier_findings(network, wanted, routes, entries)
 
   time_to_stop = program.grace + time_to_report
-  (exit_code, received) = sockets.until_signal([:int, :term, :hup], time_to_stop, () => {
-    probe_and_report(program, network, wanted, routes, known, watched, results.take())
+  (exit_code, received) = sockets.until_signal(interrupts.signals, time_to_stop, () => {
+    interrupts.listen(time_to_stop, (take heard) => {
+      probe_and_report(program, network, wanted, routes, known, watched, results.take(), heard)
+    })
   })
 
   if received is some(signal) { Signals.exit_with_signal(signal) }

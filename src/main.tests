@@ -122,6 +122,19 @@ test "a signal stops the probes, and every pair is still reported" with scenario
   })
 }
 
+test "a signal interrupts even a probe that's in the grace period after its timeout"
+    with scenarios {
+  with_line("a b", () => {
+    Exec.register("probe", Script { ..measures(1h), ignores_signals: true })
+    process = start_command("{files} --timeout 10s probe")
+    scenarios.wait(11s)
+    process.signal(:term)
+    expect process.wait_for_exit(3s) == 143
+    expect process.stdout().lines()[1].words().list().join(" ")
+      == "a b failed - 0.000 ab interrupted"
+  })
+}
+
 test "a process that outlives SIGKILL is reported, and doesn't hold up a signal" with scenarios {
   with_line("a c\nb a", () => {
     sim.set_max_delay(0ms)

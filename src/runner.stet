@@ -2,6 +2,7 @@
 import children { Children }
 import exec
 import tasks
+import ./interrupts { Interrupts }
 import ./outcome { Failure, Outcome, Tail }
 import ./routing { Pair, Route }
 import ./schedule { ProbeId, Schedule, Stage }
@@ -55,10 +56,12 @@ type Run {
   schedule: Schedule,
   processes: Children<ProbeId>,
   survivors: Survivors,
+  interrupts: Interrupts,
   attempts: Map<ProbeId, Attempt> = Map(),
   findings: List<Finding?>,
   next_up: ProbeId? = none,      // a probe that has its links, but no process yet
   is_system_full: Bool = false,  // There was no room for that process, so it waits for an exit.
+  is_stopping: Bool = false,     // The prober has been told to stop.
 }
   claim @routes.size == @pairs.size, @findings.size == @pairs.size
   claim @schedule.stages.size == @pairs.size
@@ -165,8 +168,8 @@ pub proof fn processes_share_no_link(state: Run, a: ProbeId, b: ProbeId) {
 }
 
 // Returns a finding for each pair, in order. `routes` has the route of each, and a pair isn't
-// probed if `known` has its finding. If the task is canceled, it stops the running probes, and
-// still returns every finding.
+// probed if `known` has its finding. If it's told to stop, it stops the running probes, and still
+// returns every finding.
 pub fn run(
   program: ProbeProgram,
   network: Topology,
@@ -174,6 +177,7 @@ pub fn run(
   routes: [Route],
   known: [Finding?],
   take watched: Survivors,
+  take heard: Interrupts,
 ) -> List<Finding> {
   proved require watched.suspects.is_empty()
   proved require routes.size == pairs.size, known.size == pairs.size
@@ -253,6 +257,7 @@ pub fn run(
     schedule: plan,
     processes: Children<ProbeId>.new(max_queued_bytes: 0),
     survivors: watched,
+    interrupts: heard,
     findings,
   }
 
@@ -275,17 +280,19 @@ fn Run.run_probes(edit self) -> Failure {
     after exec.start returned _ { Children.wait called }
   }
 
-  // Unless it's canceled, it goes on until only suspects are left, and the probes that they block.
+  // Unless it's told to stop, it goes on until only suspects are left, and the probes that they
+  // block.
   claim match result {
-    :interrupted => is_interrupted returned true
+    :interrupted => Interrupts.is_told_to_stop returned true
     :link_never_freed => @attempts.is_empty() and @has_started_all_it_can()
     else => false
   }
 
   claim @routes == old @routes
-  proved require not @is_system_full
+  proved require not @is_system_full, not @is_stopping
 
-  while not is_interrupted() {
+  while not @check_for_stop() {
+    invariant if @is_stopping { Interrupts.is_told_to_stop returned true }
     invariant if @is_system_full { last exec.start returned :failed(:too_many | :busy) }
 
     // Each turn ends with a wait. The prover takes much longer to find this by itself.
@@ -304,10 +311,13 @@ fn Run.run_probes(edit self) -> Failure {
   :interrupted
 }
 
-// A claim can ask about this function's calls, but not about those of `tasks`.
-fn is_interrupted() -> Bool { tasks.is_canceled() }
+// Returns whether the prober has been told to stop.
+fn Run.check_for_stop(edit self) -> Bool {
+  if not @is_stopping { @is_stopping = @interrupts.is_told_to_stop() }
+  @is_stopping
+}
 
-// Children.stop_all would drop the results of the probes that have just finished.
+// Children.stop_all would drop the probes' endings, which have to be saved.
 fn Run.stop_probes(edit self) {
   claim @attempts.is_empty()
 
@@ -378,7 +388,7 @@ fn Run.wait_for_events(edit self, limit: Duration) {
   // A probe gives a figure only if there was still no signal after its ending had been seen.
   claim before Endings.note(_, _, finding) {
     if finding.outcome is :measured(_) {
-      after Children.wait returned _ { is_interrupted returned false }
+      after Children.wait returned _ { Interrupts.is_told_to_stop returned false }
     }
   }
 
@@ -387,6 +397,8 @@ fn Run.wait_for_events(edit self, limit: Duration) {
     if has_suspects { min(limit, poll_interval) } else { limit },
     () => @processes.wait(),
   )
+
+  _ = @check_for_stop()
   while @processes.next() is some(event) {
     match event {
       :output(probe, chunk) => @attempts[probe].output.add(chunk)
@@ -417,10 +429,16 @@ fn Run.handle_ending(edit self, probe: ProbeId, ending: exec.RunResult) {
     @schedule.stages == (old @schedule).stages
   }
 
-  // The probe is judged by its own ending and output, and no other finding changes.
+  // The probe is judged by its own ending and output, unless a signal may have come before that.
+  // No other finding changes.
   claim (old @attempts).get(probe) is some(attempt)
     and @findings[probe] is some(finding)
-    and identical(finding.outcome, outcome.judge(ending, attempt.output, attempt.errors))
+    and if old @is_stopping {
+      finding.outcome is :failed(:interrupted)
+    } else {
+      identical(finding.outcome, outcome.judge(ending, attempt.output, attempt.errors))
+    }
+
   claim every other, finding in @findings {
     other == probe or identical(finding, (old @findings)[other])
   }
@@ -442,7 +460,12 @@ fn Run.handle_ending(edit self, probe: ProbeId, ending: exec.RunResult) {
 
   now = @elapsed()
   attempt = @attempts.swap_remove(probe) else panic("a probe ends once, after it was launched")
-  result = outcome.judge(ending, attempt.output, attempt.errors)
+  result: Outcome = if @is_stopping {
+    :failed(:interrupted)
+  } else {
+    outcome.judge(ending, attempt.output, attempt.errors)
+  }
+
   found = Finding { outcome: result, waited: attempt.waited }
   Endings.note(@pairs[probe], @routes[probe], found)
   record(edit @findings, probe, found)

@@ -1,5 +1,6 @@
 import exec { FakeExec, FakeStreams, Script, Scripts }
 import sim
+import sockets { FakeSignals }
 import ./helpers { network }
 import ./pairs
 
@@ -10,6 +11,7 @@ Unheard is Endings {
 }
 
 with Exec, Scripts = FakeExec.new(), Net = FakeStreams.new(), Endings = Unheard {}
+with Signals = FakeSignals.new()
 
 // The nodes a to e are in a line, and z has no link.
 fn probe_line(list: Str, timeout: Duration = 10s) -> List<Finding> {
@@ -17,7 +19,8 @@ fn probe_line(list: Str, timeout: Duration = 10s) -> List<Finding> {
   wanted = pairs.parse(list, line)
   program = ProbeProgram { command: "probe", timeout, grace: 2s }
   known = List<Finding?>.filled(wanted.size, none)
-  run(program, line, wanted, routing.find_routes(line, wanted), known, Survivors.watch())
+  (routes, watched) = (routing.find_routes(line, wanted), Survivors.watch())
+  interrupts.listen(1m, (take heard) => run(program, line, wanted, routes, known, watched, heard))
 }
 
 // std/children acts in the millisecond after a deadline.
