@@ -107,3 +107,14 @@ test "whatever a probe does when the job is stopped, it's interrupted if it hadn
     if is_whole_job { signal_probes(probes.size) }
   })
 }
+
+test "probes that finish during a suspension keep their figures, though a signal comes next" {
+  probes = List.filled(20, Probe { seconds: 1, reaction: :prints_figure_so_far })
+  expect_stop(probes, stopped_at: 4s, process => {
+    scenarios.wait(1s)
+    process.signal(:stop)
+    scenarios.wait(3s)
+    process.signal(:term)
+    process.signal(:cont)
+  })
+}
