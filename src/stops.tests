@@ -77,12 +77,13 @@ fn result_in_line(line: Str) -> Text {
   copy "{found.source} {found.result.name} {figure} {found.detail}".trim()
 }
 
+fn send(process: HostProcess, signal: unix.SignalKind) {
+  if process.exit_code() is none { process.signal(signal) }
+}
+
 // Process 0 is the prober, and the probes follow it.
 fn signal_probes(count: Size) {
-  for n in 1..=count {
-    process = HostProcess { n }
-    if process.exit_code() is none { process.signal(:term) }
-  }
+  for n in 1..=count { send(HostProcess { n }, :term) }
 }
 
 type Probes = List<Probe> where it.size <= 6
@@ -103,7 +104,7 @@ test "whatever a probe does when the job is stopped, it's interrupted if it hadn
   time = 1s * (1 + seconds)
   expect_stop(probes, stopped_at: time, process => {
     scenarios.wait(time)
-    if process.exit_code() is none { process.signal(signal_for(request)) }
+    send(process, signal_for(request))
     if is_whole_job { signal_probes(probes.size) }
   })
 }
@@ -116,5 +117,38 @@ test "probes that finish during a suspension keep their figures, though a signal
     scenarios.wait(3s)
     process.signal(:term)
     process.signal(:cont)
+  })
+}
+
+// The prober runs for a while, and is then suspended. That may last beyond the probes' timeout.
+data Spell { running: Seconds, suspended: Length }
+type Length = Int where 1 <= it <= 12
+type Spells = List<Spell> where 1 <= it.size <= 3
+
+// When the prober is told to stop, compared with its last suspension.
+type Timing = as_it_begins | as_it_ends | straight_after | a_second_later
+
+test "however it's suspended, a signal interrupts just the probes that hadn't ended by then" (
+  probes: Probes,
+  spells: Spells,
+  request: Request,
+  timing: Timing,
+  is_whole_job: Bool,
+) {
+  resumed_at = 1s * spells.sum(spell => 1 + spell.running + spell.suspended)
+  expect_stop(probes, resumed_at + if timing is :a_second_later { 1s } else { 0s }, process => {
+    for i, spell in spells {
+      is_last = i == spells.size - 1
+      scenarios.wait(1s * (1 + spell.running))
+      send(process, :stop)
+      if is_last and timing is :as_it_begins { send(process, signal_for(request)) }
+      scenarios.wait(1s * spell.suspended)
+      if is_last and timing is :as_it_ends { send(process, signal_for(request)) }
+      send(process, :cont)
+    }
+
+    if timing is :a_second_later { scenarios.wait(1s) }
+    if timing is :straight_after | :a_second_later { send(process, signal_for(request)) }
+    if is_whole_job { signal_probes(probes.size) }
   })
 }
