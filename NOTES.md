@@ -25,7 +25,10 @@ None.
     line of the results file is ever changed or removed.
 12. A pair with `via` is never probed, or given a saved figure, on a path that misses its node.
 13. A list without `via` gives the same answers as it did before there was `via`.
-14. A probe that was still running when the prober was told to stop never gives a figure.
+14. A probe that was still running when the prober was told to stop never gives a figure. A
+    signal that's sent during a suspension counts from when the prober resumes.
+15. Suspending and resuming the prober never loses a finished probe's figure, unless the prober gets
+    SIGKILL.
 
 ## Other rules
 - Routing is least cost plus static routes. Traffic isn't spread over ways that cost the same.
@@ -68,8 +71,8 @@ None.
   counted as waiting for links. It fails only if no other probe is running.
 - After a signal, the probes that hadn't ended are reported as failed, with "interrupted", however
   they then exit, and even if they were being stopped for a timeout. So is one whose ending the
-  prober hadn't seen yet. The program ends by that signal. A second Ctrl-C ends it at once, with no
-  report.
+  prober hadn't seen yet, unless the lookout had seen it during a suspension. The program ends by
+  that signal. A second Ctrl-C ends it at once, with no report.
 - Links are reserved within one run. Two runs at once don't know of each other, unless they name the
   same results file.
 

@@ -7,6 +7,7 @@ import tasks
 import ./carry_on
 import ./entry { Entry }
 import ./interrupts { Interrupts }
+import ./lookout { Lookout }
 import ./pairs
 import ./report
 import ./results_file { InUse, ResultsFile }
@@ -122,7 +123,7 @@ fn probe_and_report(
 
   var saver = Saver { file: results, network }
   findings = with Endings = edit saver {
-    runner.run(program, network, wanted, routes, known, watched, heard)
+    runner.run(program, network, wanted, routes, known, watched, heard, Lookout.start())
   }
 
   // Nothing is printed until now, since a slow reader would hold up the probes' timeouts.
@@ -165,6 +166,7 @@ fn run(options: Options) -> u8 {
 }
 
 fn main() -> u8 {
+  if Env.args() is [only] and only == lookout.flag { return lookout.keep_watch() }
   options = cli.read<Options>("prober") catch e { return cli.report(e) }
   run(options) catch e { io.report(exit_cant_start, "prober: {e.message}") }
 }

@@ -3,6 +3,7 @@ import children { Children }
 import exec
 import tasks
 import ./interrupts { Interrupts }
+import ./lookout { Launched, Lookout, Sighting }
 import ./outcome { Failure, Outcome, Tail }
 import ./routing { Pair, Route }
 import ./schedule { ProbeId, Schedule, Stage }
@@ -43,6 +44,7 @@ pub port Endings {
 type Attempt {
   waited: Duration,
   earlier: Earlier,
+  process: Launched?,  // This is none if it failed to start.
   output: Tail = Tail.empty(),
   errors: Tail = Tail.empty(),
 }
@@ -57,11 +59,13 @@ type Run {
   processes: Children<ProbeId>,
   survivors: Survivors,
   interrupts: Interrupts,
+  lookout: Lookout?,
   attempts: Map<ProbeId, Attempt> = Map(),
   findings: List<Finding?>,
   next_up: ProbeId? = none,      // a probe that has its links, but no process yet
   is_system_full: Bool = false,  // There was no room for that process, so it waits for an exit.
   is_stopping: Bool = false,     // The prober has been told to stop.
+  sighting: Sighting? = none,    // the lookout's last before that
 }
   claim @routes.size == @pairs.size, @findings.size == @pairs.size
   claim @schedule.stages.size == @pairs.size
@@ -178,6 +182,7 @@ pub fn run(
   known: [Finding?],
   take watched: Survivors,
   take heard: Interrupts,
+  take observer: Lookout?,
 ) -> List<Finding> {
   proved require watched.suspects.is_empty()
   proved require routes.size == pairs.size, known.size == pairs.size
@@ -258,6 +263,7 @@ pub fn run(
     processes: Children<ProbeId>.new(max_queued_bytes: 0),
     survivors: watched,
     interrupts: heard,
+    lookout: observer,
     findings,
   }
 
@@ -313,15 +319,33 @@ fn Run.run_probes(edit self) -> Failure {
 
 // Returns whether the prober has been told to stop.
 fn Run.check_for_stop(edit self) -> Bool {
-  if not @is_stopping { @is_stopping = @interrupts.is_told_to_stop() }
+  if not @is_stopping and @interrupts.is_told_to_stop() {
+    @is_stopping = true
+    if edit @lookout is some(observer) { @sighting = observer.last_sighting() }
+  }
+
   @is_stopping
+}
+
+// Whether the probe is known to have ended before the prober last resumed. A signal that's sent
+// during a suspension only counts from then.
+fn had_ended_on_resume(attempt: Attempt, sighting: Sighting?) -> Bool {
+  sighting is some(seen) and attempt.process is some(process) and seen.shows_ended(process)
 }
 
 // Children.stop_all would drop the probes' endings, which have to be saved.
 fn Run.stop_probes(edit self) {
   claim @attempts.is_empty()
 
-  for probe in @attempts.keys() { @processes.stop(probe) }
+  for probe, attempt in @attempts {
+    if had_ended_on_resume(attempt, @sighting) {
+      // Its output is still to be read, but some other process may be holding that open.
+      @processes.set_time_limit(probe, @program.grace)
+    } else {
+      @processes.stop(probe)
+    }
+  }
+
   while @expects_an_exit(patience_when_canceled) { @wait_for_events(forever) }
 }
 
@@ -364,13 +388,17 @@ fn Run.launch(edit self, probe: ProbeId) {
   // the links after they're freed.
   options = exec.Start { output: :pipe, error: :pipe, group: :tree(@program.grace) }
   earlier = Earlier.list_now()
-  started = exec.start("{@program.command} {names}", options)
+  began = lookout.now()
+
+  // A canceled start would lose the probe, though it may have finished during a suspension.
+  started = tasks.uncanceled(forever, () => exec.start("{@program.command} {names}", options))
   if started is :failed(:too_many | :busy) and not @attempts.is_empty() {
     @is_system_full = true
     return
   }
 
-  @attempts[probe] = Attempt { waited: @schedule.time_waited(probe, @elapsed()), earlier }
+  process: Launched? = if started is :started(child) { Launched.of(child, began) } else { none }
+  @attempts[probe] = Attempt { waited: @schedule.time_waited(probe, @elapsed()), earlier, process }
   @next_up = none
   stop = exec.StopOptions { grace: @program.grace }
   if not @processes.add(probe, started, @program.timeout, stop) { panic("a probe ran twice") }
@@ -385,10 +413,12 @@ fn probe_arguments(nodes: [Text], pair: Pair) -> List<Text> {
 fn Run.wait_for_events(edit self, limit: Duration) {
   claim if @is_system_full { old @is_system_full }
 
-  // A probe gives a figure only if there was still no signal after its ending had been seen.
+  // A probe gives a figure only if there was still no signal after its ending had been seen, or the
+  // lookout saw that it had ended during a suspension.
   claim before Endings.note(_, _, finding) {
     if finding.outcome is :measured(_) {
-      after Children.wait returned _ { Interrupts.is_told_to_stop returned false }
+      (after Children.wait returned _ { Interrupts.is_told_to_stop returned false })
+        or last Sighting.shows_ended returned true
     }
   }
 
@@ -433,7 +463,7 @@ fn Run.handle_ending(edit self, probe: ProbeId, ending: exec.RunResult) {
   // No other finding changes.
   claim (old @attempts).get(probe) is some(attempt)
     and @findings[probe] is some(finding)
-    and if old @is_stopping {
+    and if old @is_stopping and not had_ended_on_resume(attempt, old @sighting) {
       finding.outcome is :failed(:interrupted)
     } else {
       identical(finding.outcome, outcome.judge(ending, attempt.output, attempt.errors))
@@ -460,7 +490,7 @@ fn Run.handle_ending(edit self, probe: ProbeId, ending: exec.RunResult) {
 
   now = @elapsed()
   attempt = @attempts.swap_remove(probe) else panic("a probe ends once, after it was launched")
-  result: Outcome = if @is_stopping {
+  result: Outcome = if @is_stopping and not had_ended_on_resume(attempt, @sighting) {
     :failed(:interrupted)
   } else {
     outcome.judge(ending, attempt.output, attempt.errors)

@@ -1,6 +1,7 @@
 import exec { FakeExec, FakeStreams, Script, Scripts }
 import sim
 import sockets { FakeSignals }
+import unix { FakeProcess }
 import ./helpers { network }
 import ./pairs
 
@@ -11,7 +12,7 @@ Unheard is Endings {
 }
 
 with Exec, Scripts = FakeExec.new(), Net = FakeStreams.new(), Endings = Unheard {}
-with Signals = FakeSignals.new()
+with Signals = FakeSignals.new(), Process = FakeProcess.new()
 
 // The nodes a to e are in a line, and z has no link.
 fn probe_line(list: Str, timeout: Duration = 10s) -> List<Finding> {
@@ -20,7 +21,10 @@ fn probe_line(list: Str, timeout: Duration = 10s) -> List<Finding> {
   program = ProbeProgram { command: "probe", timeout, grace: 2s }
   known = List<Finding?>.filled(wanted.size, none)
   (routes, watched) = (routing.find_routes(line, wanted), Survivors.watch())
-  interrupts.listen(1m, (take heard) => run(program, line, wanted, routes, known, watched, heard))
+  interrupts.listen(
+    1m,
+    (take heard) => run(program, line, wanted, routes, known, watched, heard, none),
+  )
 }
 
 // std/children acts in the millisecond after a deadline.

@@ -1,9 +1,10 @@
 // Signals the real main while its probes run. Each would give a wrong figure if it were cut short.
+import io
 import sim
 import sockets
 import tasks
 import unix
-import server/scenarios { HostProcess, read_file, start_command }
+import server/scenarios { HostProcess, read_file, start_command, write_file }
 import ./entry
 import ./helpers { network_json }
 import ./main as prober
@@ -24,9 +25,49 @@ fn Probe.takes(self) -> Duration { 1s * @seconds + 500ms }
 // The probe at each position is paired with itself on a node of its own, so all start at once.
 const nodes = "abcdefghijklmnopqrst"
 
-fn play(probes: [Probe]) -> u8 {
+// The simulated machine has no /proc and no watchers, so the test keeps up the files that the
+// lookout reads. It gives each probe a watcher with a made-up ID.
+fn watcher_of(position: Int) -> Int { 9000 + position }
+fn children_file(pid: Int) -> Path { "/proc/{pid}/task/{pid}/children" }
+
+fn set_children(pid: Int, children: [Int]) {
+  io.make_folders("/proc/{pid}/task/{pid}") catch e { panic("{e}") }
+  io.save(children_file(pid), children.map(child => "{child} ").join("")) catch e { panic("{e}") }
+}
+
+fn play_lookout(probes: [Probe]) -> u8 {
+  parent = Process.identity().parent
+  set_children(parent, List.filled_by(probes.size, i => watcher_of(i)))
+  io.save("prober.pid", "{parent}") catch e { panic("{e}") }
+  prober.main()
+}
+
+fn set_state(state: Str) {
+  if read_file("prober.pid") is some(pid) {
+    write_file("/proc/{pid}/stat", "{pid} (a) T) {state} 1")
+  }
+}
+
+fn suspend(process: HostProcess) {
+  send(process, :stop)
+  set_state("T")
+}
+
+fn resume(process: HostProcess) {
+  set_state("R")
+  send(process, :cont)
+}
+
+fn play_probe(probes: [Probe]) -> u8 {
   [node, _] = Env.args() else panic("a probe gets a source and a destination")
-  probe = probes[nodes.find_bytes(node.text()) else panic("nobody asked for this probe")]
+  position = nodes.find_bytes(node.text()) else panic("nobody asked for this probe")
+  set_children(watcher_of(position), [Process.pid()])
+  exit_code = measure(probes[position])
+  set_children(watcher_of(position), [])
+  exit_code
+}
+
+fn measure(probe: Probe) -> u8 {
   caught: List<unix.SignalKind> = if probe.reaction is :dies { [] } else { [:term] }
   if probe.reaction is :carries_on {
     _ = sockets.ignore_signals(caught, () => tasks.sleep(probe.takes()))
@@ -52,8 +93,8 @@ fn expect_stop(probes: [Probe], stopped_at: Duration, moves: fn(HostProcess)) {
   scenarios.run(
     prober.main,
     autostart: false,
-    files: [("net.json", network), ("pairs.txt", list)],
-    other_programs: _ => play(probes),
+    files: [("net.json", network), ("pairs.txt", list), ("/proc/self/stat", "")],
+    other_programs: name => if name == "probe" { play_probe(probes) } else { play_lookout(probes) },
     () => {
       sim.set_max_delay(0ms)
       process = start_command(command)
@@ -81,9 +122,9 @@ fn send(process: HostProcess, signal: unix.SignalKind) {
   if process.exit_code() is none { process.signal(signal) }
 }
 
-// Process 0 is the prober, and the probes follow it.
-fn signal_probes(count: Size) {
-  for n in 1..=count { send(HostProcess { n }, :term) }
+// Process 0 is the prober, and the lookout and the probes follow it.
+fn signal_the_rest(probes: [Probe]) {
+  for n in 1..=1 + probes.size { send(HostProcess { n }, :term) }
 }
 
 type Probes = List<Probe> where it.size <= 6
@@ -105,7 +146,7 @@ test "whatever a probe does when the job is stopped, it's interrupted if it hadn
   expect_stop(probes, stopped_at: time, process => {
     scenarios.wait(time)
     send(process, signal_for(request))
-    if is_whole_job { signal_probes(probes.size) }
+    if is_whole_job { signal_the_rest(probes) }
   })
 }
 
@@ -113,10 +154,10 @@ test "probes that finish during a suspension keep their figures, though a signal
   probes = List.filled(20, Probe { seconds: 1, reaction: :prints_figure_so_far })
   expect_stop(probes, stopped_at: 4s, process => {
     scenarios.wait(1s)
-    process.signal(:stop)
+    suspend(process)
     scenarios.wait(3s)
     process.signal(:term)
-    process.signal(:cont)
+    resume(process)
   })
 }
 
@@ -140,15 +181,15 @@ test "however it's suspended, a signal interrupts just the probes that hadn't en
     for i, spell in spells {
       is_last = i == spells.size - 1
       scenarios.wait(1s * (1 + spell.running))
-      send(process, :stop)
+      suspend(process)
       if is_last and timing is :as_it_begins { send(process, signal_for(request)) }
       scenarios.wait(1s * spell.suspended)
       if is_last and timing is :as_it_ends { send(process, signal_for(request)) }
-      send(process, :cont)
+      resume(process)
     }
 
     if timing is :a_second_later { scenarios.wait(1s) }
     if timing is :straight_after | :a_second_later { send(process, signal_for(request)) }
-    if is_whole_job { signal_probes(probes.size) }
+    if is_whole_job { signal_the_rest(probes) }
   })
 }

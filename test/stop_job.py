@@ -13,7 +13,7 @@ pids, results = Path("pids"), Path("results.jsonl")
 # If it's cut short, it prints its figure so far and exits with 0.
 PROBE = 'trap "echo 12; exit 0" TERM; sleep 60 & echo $PPID $$ $! >> pids; wait; echo 940'
 
-def stop_job(kind):
+def stop_job(kind, state):
     pids.write_text("")
     results.write_text("")
     options = f"--topology net.json --pairs pairs.txt --results {results} sh -c".split()
@@ -25,7 +25,11 @@ def stop_job(kind):
             assert prober.poll() is None, "the prober ended by itself"
             time.sleep(0.01)
         under_it = [int(pid) for pid in pids.read_text().split()]
+        if state == "suspended":
+            prober.send_signal(signal.SIGSTOP)
+            time.sleep(0.1)
         prober.send_signal(kind)
+        if state != "running": prober.send_signal(signal.SIGCONT)
         for pid in under_it:
             with contextlib.suppress(ProcessLookupError): os.kill(pid, signal.SIGTERM)
         report = prober.communicate(timeout=30)[0]
@@ -38,5 +42,7 @@ def stop_job(kind):
     saved = [json.loads(line) for line in results.read_text().splitlines()]
     assert [(line["result"], line["detail"]) for line in saved] == [("failed", "interrupted")] * 100
 
-for _, kind in itertools.product(range(15), [signal.SIGTERM, signal.SIGINT, signal.SIGHUP]):
-    stop_job(kind)
+# A service manager may send SIGCONT in case the job is suspended, whether or not it is.
+SIGNALS = [signal.SIGTERM, signal.SIGINT, signal.SIGHUP]
+for _, kind in itertools.product(range(15), SIGNALS):
+    for state in ["running", "only_continued", "suspended"]: stop_job(kind, state)

@@ -1,0 +1,110 @@
+// A second process, which watches the prober and goes on running while that's suspended.
+//
+// A prober that resumes to find a signal waiting can't tell for itself which probes had ended by
+// then, since others may have been signaled, and have exited, before it gets to look.
+import children { Children }
+import exec
+import io
+import json { Json }
+import sockets
+import tasks
+import unix
+
+// The prober's own file is the lookout if it's run with just this argument.
+pub const flag = "--lookout"
+
+const interval = 10ms
+const time_to_answer = 1s
+
+// In nanoseconds, by a clock that both processes share.
+pub fn now() -> Int { Process.read_clock(:since_boot) }
+
+// A probe's first process, and a time by which it had been started.
+pub data Launched { pid: Int, started_by: Int }
+
+// `began` is the time before the child was started.
+pub fn Launched.of(child: exec.Child, began: Int) -> Launched {
+  returned = now()
+
+  // If the prober was suspended in the middle of the start, the child may have run meanwhile.
+  Launched {
+    pid: Exec.pid(child),
+    started_by: if Exec.has_ended(child) { began } else { returned },
+  }
+}
+
+// The first process of each probe that was running at some time while the prober was suspended.
+pub data Sighting { time: Int, running: Set<Int> }
+
+Sighting is Json
+
+pub fn Sighting.shows_ended(self, probe: Launched) -> Bool {
+  probe.started_by < @time and not @running.has(probe.pid)
+}
+
+pub unique type Lookout { process: Children<Int> }
+
+// Returns none if there's no /proc for it to read.
+pub fn Lookout.start() -> Lookout? {
+  if not (io.exists("/proc/self/stat") catch _ { false }) { return none }
+
+  // In a group of its own, it isn't suspended along with the prober's.
+  started = exec.start("/proc/self/exe --lookout", exec.Start { output: :pipe, group: :new_group })
+  var process = Children<Int>.new(max_queued_bytes: 0)
+  _ = process.add(0, started)
+  Lookout { process }
+}
+
+// Ends the lookout, and returns the last that it saw of a suspension. If it has been killed or
+// doesn't answer, nothing is known of any.
+pub fn Lookout.last_sighting(edit self) -> Sighting? {
+  _ = Exec.signal(try @process.child(0), :usr1, false)
+  @process.set_time_limit(0, time_to_answer)
+  var answer = List<u8>()
+  while not @process.is_empty() {
+    tasks.uncanceled(forever, () => @process.wait())
+    while @process.next() is some(event) {
+      if event is :output(_, chunk) { answer.extend(chunk) }
+    }
+  }
+
+  json.try_decode<Sighting>(try answer.utf8())
+}
+
+// The lookout's main function. It outlasts a signal that's sent to the whole job.
+pub fn keep_watch() -> u8 {
+  prober = Process.identity().parent
+  var latest: Sighting? = none
+  sockets.receive_signals([:usr1, :int, :term, :hup], signals => {
+    while signals.next(wait: interval) is not some(:usr1) {
+      // A process can go while it's being read, and then this look doesn't count.
+      if (sight(prober) catch _ { none }) is some(sighting) { latest = sighting }
+    }
+  })
+
+  if latest is some(sighting) { Console.print(json.encode(sighting)) }
+  0
+}
+
+// Returns none unless the prober is suspended from before the look until after it.
+fn sight(prober: Int) -> Sighting? {
+  if not is_stopped(prober) { return none }
+  time = now()
+
+  // A watcher keeps its probe's first process as a child until the last of the helpers has gone.
+  watchers = children_of(prober)
+  running = Set.of(watchers.flat_map(watcher => children_of(watcher)))
+  if children_of(prober) != watchers or not is_stopped(prober) { return none }
+  Sighting { time, running }
+}
+
+fn is_stopped(pid: Int) -> Bool {
+  // The state comes after the name, which is in parentheses and may have any character.
+  (_, after_name) = io.read("/proc/{pid}/stat").cut_last(')')
+  after_name is some(fields) and fields.starts_with(" T")
+}
+
+fn children_of(pid: Int) -> List<Int> {
+  listed = io.read_text("/proc/{pid}/task/{pid}/children")
+  listed.words().map(word => word.to_int() else panic("the system lists process IDs"))
+}
