@@ -1,7 +1,7 @@
 #!/usr/bin/env python3
-# Pauses and resumes the prober's process group over and over, while probes start back to back.
-# Only a few pauses in a thousand catch a new process just as it leaves that group.
-import json, os, signal, subprocess, time
+# Pauses and resumes the prober over and over, while probes start back to back.
+# Only a few pauses in a thousand catch a new process just as it leaves the prober's group.
+import json, os, random, signal, subprocess, time
 from pathlib import Path
 
 ends = [(f"a{number}", f"b{number}") for number in range(40)]
@@ -18,7 +18,8 @@ def survey(pause):
     with open("report", "w") as report:
         prober = subprocess.Popen(
             [os.environ["PROGRAM"], *options.split(), "[ $0 != slow ] || sleep 600; echo 940"],
-            stdout=report, process_group=0)
+            stdout=report, process_group=0,
+            preexec_fn=lambda: signal.signal(signal.SIGTSTP, signal.SIG_DFL))
     try:
         size, saved_at, pauses = 0, time.monotonic(), 0
         while prober.poll() is None:
@@ -40,4 +41,14 @@ def briefly(group):
     os.killpg(group, signal.SIGCONT)
     time.sleep(0.001)
 
+# By either signal, to the prober or its group, and for anything from an instant to several rounds
+# of the lookout.
+def in_any_way(prober, rng=random.Random(1)):
+    send = rng.choice([os.kill, os.killpg, os.killpg])
+    send(prober, rng.choice([signal.SIGSTOP, signal.SIGSTOP, signal.SIGTSTP]))
+    time.sleep(rng.choices([0, 0.001, 0.05], weights=[30, 30, 1])[0])
+    send(prober, signal.SIGCONT)
+    time.sleep(rng.choice([0, 0.001]))
+
 survey(briefly)
+survey(in_any_way)
