@@ -55,6 +55,7 @@ None.
   they have to be killed, the probe has failed. If its timeout comes first, it has timed out.
 - While the prober is suspended, as by Ctrl-Z, its probes run on and no timeout is enforced. One that
   finishes meanwhile keeps its result, however long it took.
+- Pausing the prober or its group, by SIGSTOP too, never keeps it from carrying on once it's resumed.
 - A probe can't use the terminal, so one that asks for a password fails.
 - If a process outlives SIGKILL, the run waits for it until a minute after the kill, or for as long
   as other probes are running. Then the probes that need its links are reported as failed, and its

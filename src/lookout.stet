@@ -1,7 +1,8 @@
 // A second process, which watches the prober and goes on running while that's suspended.
 //
 // A prober that resumes to find a signal waiting can't tell for itself which probes had ended by
-// then, since others may have been signaled, and have exited, before it gets to look.
+// then, since others may have been signaled, and have exited, before it gets to look. Nor
+// can it get itself out of a start that a pause has left stuck.
 import children { Children }
 import exec
 import io
@@ -74,11 +75,12 @@ pub fn Lookout.last_sighting(edit self) -> Sighting? {
 // The lookout's main function. It outlasts a signal that's sent to the whole job.
 pub fn keep_watch() -> u8 {
   prober = Process.identity().parent
-  var latest: Sighting? = none
+  var latest: Sighting? = none, held_with = List<Int>()
   sockets.receive_signals([:usr1, :int, :term, :hup], signals => {
     while signals.next(wait: interval) is not some(:usr1) {
       // A process can go while it's being read, and then this look doesn't count.
       if (sight(prober) catch _ { none }) is some(sighting) { latest = sighting }
+      free_stuck_start(prober, edit held_with) catch _ {}
     }
   })
 
@@ -98,10 +100,36 @@ fn sight(prober: Int) -> Sighting? {
   Sighting { time, running }
 }
 
-fn is_stopped(pid: Int) -> Bool {
-  // The state comes after the name, which is in parentheses and may have any character.
-  (_, after_name) = io.read("/proc/{pid}/stat").cut_last(')')
-  after_name is some(fields) and fields.starts_with(" T")
+// A start holds the prober until its new child has become a watcher, and on the way that child
+// leaves the prober's group. If it gets the group's SIGSTOP just before, it misses the SIGCONT.
+// `held_with` is the children that the prober had at the last look, if it was being held then.
+fn free_stuck_start(prober: Int, edit held_with: List<Int>) {
+  status = status_of(prober)
+  current = if status.state == held { children_of(prober) } else { [] }
+
+  // A start that's going well is over long before the next look.
+  if replace(edit held_with, current) != current { return }
+
+  // Until it's a watcher, it has the prober's name. Any other child is left as it is.
+  stuck = Status { name: status.name, state: stopped }
+  for child in current {
+    if status_of(child) == stuck { _ = ProcessControl.signal(child, :cont) }
+  }
+}
+
+data Status { name: List<u8>, state: u8 }
+
+const stopped: u8 = 'T'
+const held: u8 = 'D'
+
+fn is_stopped(pid: Int) -> Bool { status_of(pid).state == stopped }
+
+// The file begins as in "123 (name) S", and the name may have any character.
+fn status_of(pid: Int) -> Status {
+  contents = io.read("/proc/{pid}/stat")
+  (some(start), some(end)) =
+    (contents.find('('), contents.find_last(')')) else panic("the system names a process")
+  Status { name: contents[start + 1..end], state: contents[end + 2] }
 }
 
 fn children_of(pid: Int) -> List<Int> {

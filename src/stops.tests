@@ -38,6 +38,7 @@ fn set_children(pid: Int, children: [Int]) {
 fn play_lookout(probes: [Probe]) -> u8 {
   parent = Process.identity().parent
   set_children(parent, List.filled_by(probes.size, i => watcher_of(i)))
+  io.save("/proc/{parent}/stat", "{parent} (prober) R 1") catch e { panic("{e}") }
   io.save("prober.pid", "{parent}") catch e { panic("{e}") }
   prober.main()
 }

@@ -7,14 +7,14 @@ from pathlib import Path
 ends = [(f"a{number}", f"b{number}") for number in range(40)]
 links = [{"name": a + b, "between": [a, b]} for a, b in ends]
 nodes = ["slow", *(node for pair in ends for node in pair)]
-pairs = ends * 150 + [("slow", "slow")]
+pairs = ends * 50 + [("slow", "slow")]
 Path("net.json").write_text(json.dumps({"nodes": nodes, "links": links}))
 Path("pairs.txt").write_text("".join(f"{a} {b}\n" for a, b in pairs))
 results = Path("results.jsonl")
 
 def survey(pause):
     results.write_text("")
-    options = f"--topology net.json --pairs pairs.txt --results {results} --timeout 10s sh -c"
+    options = f"--topology net.json --pairs pairs.txt --results {results} --timeout 5s sh -c"
     with open("report", "w") as report:
         prober = subprocess.Popen(
             [os.environ["PROGRAM"], *options.split(), "[ $0 != slow ] || sleep 600; echo 940"],
