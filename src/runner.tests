@@ -235,3 +235,19 @@ test "a probe fails if the system has no room for it even alone" {
   expect probe_line("a b\na b")
     == [Finding { outcome: :failed(:not_started(:too_many)), waited: 0s }, measured_after(0s)]
 }
+
+// std/exec gives up on a start after 30s, even if the prober spent them suspended.
+test "a probe whose start ran out of time is started again, whether or not others are running" {
+  sim.set_max_delay(0ms)
+  Exec.register("probe", measures(3s))
+  (list, number) = each(("a b", 1), ("a b\na b", 2), ("a b\nc d", 2))
+  findings = simulate(replay: "slow(Exec.spawn, {number}, 31s)", () => probe_line(list))
+  expect findings.all(finding => finding.outcome is :measured(_))
+}
+
+test "it's started again only once" {
+  Exec.register("probe", measures(3s))
+  faults = "slow(Exec.spawn, 1, 31s), slow(Exec.spawn, 2, 31s)"
+  expect simulate(replay: faults, () => probe_line("a b"))[0].outcome
+    == :failed(:not_started(:busy))
+}
