@@ -1,7 +1,9 @@
 # Notes
 
 ## Open questions
-None.
+- Rule 15 can't be kept in two narrow cases, where the prober keeps rule 14 instead. Is that enough?
+  README.md gives both under Limits: a probe that ends in the last instant of a suspension that a
+  signal follows, and one that was just being started as a suspension of 30s or more began.
 
 ## Rules that must always hold
 1. Two probes that are running at the same time never have a link in common.

@@ -64,6 +64,7 @@ type Run {
   findings: List<Finding?>,
   next_up: ProbeId? = none,      // a probe that has its links, but no process yet
   is_system_full: Bool = false,  // There was no room for that process, so it waits for an exit.
+  retried: ProbeId? = none,      // the latest whose start was tried again with no others running
   is_stopping: Bool = false,     // The prober has been told to stop.
   sighting: Sighting? = none,    // the lookout's last before that
 }
@@ -394,6 +395,12 @@ fn Run.launch(edit self, probe: ProbeId) {
   started = tasks.uncanceled(forever, () => exec.start("{@program.command} {names}", options))
   if started is :failed(:too_many | :busy) and not @attempts.is_empty() {
     @is_system_full = true
+    return
+  }
+
+  // A start also gives up as busy after 30s, even if the prober spent them suspended.
+  if started is :failed(:busy) and @retried != probe {
+    @retried = probe
     return
   }
 
