@@ -1,6 +1,8 @@
+import json
 import time
 import ./entry { Verdict }
 import ./helpers { network }
+import ./pairs as pair_list
 
 // Few enough names that drawn lines often match. No node is named "gone", and z has no link.
 type Node = a | b | z | gone
@@ -107,4 +109,39 @@ test "every waiting time comes back to the millisecond" {
     List.filled(1100, Listing { from: :a, to: :a }),
     List.filled(1100, Line { from: :a, to: :a, way: :empty, result: :measured }),
   )
+}
+
+// A chain of links from a to b by way of these switches. The links' names are the same whichever
+// they are. `is_reversed` lists the nodes, and each link's ends, the other way around.
+type Switch = p | q | r
+data Cabling { switches: List<Switch>, is_reversed: Bool }
+
+fn Cabling.passed(self) -> List<Text> {
+  ["a"] + Set.of(@switches).map(switch => "{switch.name}") + ["b"]
+}
+
+fn Cabling.network(self) -> Topology {
+  passed = @passed()
+  links = List.filled_by(passed.size - 1, i => {
+    ends = if @is_reversed { passed[i..i + 2].reversed() } else { copy passed[i..i + 2] }
+    "\{\"name\": \"link{i}\", \"between\": {json.encode(ends)}}"
+  })
+
+  nodes = if @is_reversed { `["r", "q", "p", "b", "a"]` } else { `["a", "b", "p", "q", "r"]` }
+  topology.parse("\{\"nodes\": {nodes}, \"links\": [{links.join(", ")}]}")
+}
+
+test "a figure is carried over just if its pair still passes the same nodes, in the same order" (
+  then: Cabling,
+  now: Cabling,
+) {
+  (before, after) = (then.network(), now.network())
+  pair = pair_list.parse("a b", before)[0]
+  finding = Finding { outcome: :measured(940.0), waited: 0s }
+  route = routing.find_routes(before, [pair])[0]
+  line = report.entry_of(before, pair, route, finding, Moment.epoch()).line()
+
+  wanted = pair_list.parse("a b", after)
+  found = earlier_findings(after, wanted, routing.find_routes(after, wanted), [entry.parse(line)])
+  expect (found[0] is not none) == (now.passed() == then.passed())
 }
