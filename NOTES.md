@@ -22,11 +22,14 @@
    die with it at once, even those that ignore SIGTERM or have left their process group. This
    doesn't cover a probe whose watcher process was killed too.
 10. A saved figure is reported only for its own pair and path, exactly as it was measured, and in one
-    row at most.
+    row at most. A figure saved with its nodes is only given to a pair whose path passes just those
+    nodes, in that order.
 11. Unless saving failed, killing the prober loses only the probes that were still running. No whole
     line of the results file is ever changed or removed.
-12. A pair with `via` is never probed, or given a saved figure, on a path that misses its node.
-13. A list without `via` gives the same answers as it did before there was `via`.
+12. A pair with `via` is never probed, or given a saved figure, on a path that misses its node. A
+    line without `nodes` is taken to have passed the nodes that its links pass now.
+13. A list without `via` gives the same answers as it did before there was `via`, except that a
+    line whose `nodes` differ isn't used.
 14. A probe that was still running when the prober was told to stop never gives a figure. A
     signal that's sent during a suspension counts from when the prober resumes.
 15. Suspending and resuming the prober never loses a finished probe's figure, unless the prober gets
@@ -97,16 +100,18 @@
   or was interrupted. Unreachable pairs, and probes whose turn never came, get none.
 - A line's values are the report's, less any remark that a process may still be running. So `waited`
   is to the millisecond, and `detail` has no control characters. `ended` is to the second, in UTC.
-- A pair isn't probed if a `measured` line has its source, its destination and its present path. It
-  takes no links, counts as measured, and gets no new line. Other lines have no effect.
+- A pair isn't probed if a `measured` line has its source, its destination and its present path, and
+  either that path's nodes or no `nodes` at all. It takes no links, counts as measured, and gets no
+  new line. Other lines have no effect.
 - A pair that's listed n times takes its last n such lines, in order. If there are fewer, its first
   listings take them, and the rest are probed. Listings with the same source, destination and path
   count as one pair here, with or without `via`.
 - Blank lines, spacing and the order of fields don't matter, and a whole last line needs no line end.
-- A last line that has no line end, and is only the beginning of a line as the prober writes it, is
-  removed and never used.
-- Any other line that isn't a result is refused, by its number. A result has all eight fields and no
-  others, no negative number, and a figure just if it's `measured`.
+- A last line that has no line end, and is only the beginning of a line as the prober writes it,
+  with or without `nodes`, is removed and never used.
+- Any other line that isn't a result is refused, by its number. A result has all nine fields, or all
+  but `nodes`, and no others. It has no negative number, and a figure just if it's `measured`. Its
+  `nodes` may be any list of text, but not null.
 - That includes a line with zero bytes that a power cut left, which has to be deleted by hand.
 - The file is refused if it isn't a regular file, can't be written, or is in use by another run. That
   run gets a quarter of a second to let go, in case it has just been killed.

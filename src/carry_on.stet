@@ -6,7 +6,7 @@ import ./runner { Finding }
 import ./topology { Topology }
 
 // What a figure is for. These are names, since the topology may have changed between the runs.
-data Subject { source: Text, destination: Text, path: List<Text> }
+data Subject { source: Text, destination: Text, path: List<Text>, nodes: List<Text> }
 
 // Returns a finding for each pair that one of the entries stands in for, in the pairs' order.
 pub fn earlier_findings(
@@ -18,7 +18,7 @@ pub fn earlier_findings(
   require routes.size == pairs.size
   claim result.size == pairs.size
 
-  // A saved figure is given only to its own pair and path, exactly as it was saved.
+  // A saved figure is given only to its own pair, path and nodes, exactly as it was saved.
   claim every i, earlier in result {
     if earlier is some(finding) {
       runner.is_carried_over(finding)
@@ -37,7 +37,7 @@ pub fn earlier_findings(
   }
 
   wanted = List.filled_by(pairs.size, i => subject_of_pair(network, pairs[i], routes[i]))
-  offered = entries.map(each => subject_of_figure(each))
+  offered = entries.map(each => subject_of_figure(network, each))
   assign(wanted, offered).map(chosen => chosen.map(at => finding_from(entries[at], at)))
 }
 
@@ -47,12 +47,21 @@ fn subject_of_pair(network: Topology, pair: Pair, route: Route) -> Subject? {
     source: network.nodes[pair.source],
     destination: network.nodes[pair.destination],
     path: path.map(link => copy network.links[link].name),
+    nodes: network.nodes_along(pair.source, path) else panic("a path's links join up"),
   }
 }
 
-fn subject_of_figure(saved: Entry) -> Subject? {
+fn subject_of_figure(network: Topology, saved: Entry) -> Subject? {
   if saved.result is not :measured { return none }
-  Subject { source: saved.source, destination: saved.destination, path: saved.path }
+
+  // A line without nodes is taken to have passed those that its links pass now.
+  nodes = if saved.nodes is some(some(names)) {
+    copy names
+  } else {
+    try network.nodes_along_named(saved.source, saved.path)
+  }
+
+  Subject { source: saved.source, destination: saved.destination, path: saved.path, nodes }
 }
 
 fn finding_from(saved: Entry, position: Size) -> Finding {

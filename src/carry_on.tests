@@ -9,7 +9,8 @@ type Node = a | b | z | gone
 type Way = direct | around | backwards | empty | joined
 type Via = c | d
 data Listing { from: Node, to: Node, via: Via? = none } where from is not :gone and to is not :gone
-data Line { from: Node, to: Node, way: Way, result: Verdict }
+type Nodes = lacking | present | other_switch | reversed | too_few
+data Line { from: Node, to: Node, way: Way, result: Verdict, nodes: Nodes = :lacking }
 
 table links_of(way: Way) -> List<Text> {
   :direct    => ["ac", "cb"]
@@ -17,6 +18,27 @@ table links_of(way: Way) -> List<Text> {
   :backwards => ["cb", "ac"]
   :empty     => []
   :joined    => ["ac,cb"]
+}
+
+fn Line.passed(self) -> List<Text>? {
+  switch: Text = if (@way is :around) == (@nodes is :other_switch) { "c" } else { "d" }
+  now: List<Text> = if @way is :empty and @nodes is :present {
+    [@from.name]
+  } else {
+    [@from.name, switch, @to.name]
+  }
+
+  match @nodes {
+    :lacking => none
+    :present | :other_switch => now
+    :reversed => now.reversed()
+    :too_few => copy now[1..]
+  }
+}
+
+// A line's nodes make no difference unless it has them, and they're wrong.
+fn Line.suits(self, suitable: Line) -> Bool {
+  Line { ..self, nodes: :lacking } == suitable and @nodes is :lacking | :present
 }
 
 // This is none if the listing has no path, or one that no line has.
@@ -37,7 +59,7 @@ fn Listing.suitable_line(self) -> Line? {
 // The ticket's rule, one listing at a time.
 fn line_for(listings: [Listing], number: Int, lines: [Line]) -> Int? {
   suitable = try listings[number].suitable_line()
-  such_lines = List.filled_by(lines.size, i => i).filter(i => lines[i] == suitable)
+  such_lines = List.filled_by(lines.size, i => i).filter(i => lines[i].suits(suitable))
   last_lines = such_lines.last_items(listings.count(other => other.suitable_line() == suitable))
   last_lines.get(listings[..number].count(other => other.suitable_line() == suitable))
 }
@@ -57,6 +79,7 @@ fn expect_model(listings: [Listing], lines: [Line]) {
     mbits: if lines[i].result is :measured { some(some(F64(i) + 0.1)) } else { some(none) },
     waited: F64(i) / 1000.0,
     path: links_of(lines[i].way),
+    nodes: if lines[i].passed() is some(names) { some(some(names)) } else { none },
     detail: "",
     ended: time.Timestamp.of(Moment.epoch() - 1s * i),  // A line's age doesn't count.
   })
@@ -100,6 +123,19 @@ test "listings with one path share its lines, with or without via" {
       to: :b,
       way: ways[i % 2],
       result: :measured,
+    }),
+  )
+}
+
+test "lines with and without nodes count alike, unless their nodes are wrong" {
+  expect_model(
+    List.filled(each(0..6), Listing { from: :a, to: :b }),
+    List.filled_by(each(0..12), i => Line {
+      from: :a,
+      to: :b,
+      way: :direct,
+      result: :measured,
+      nodes: Nodes.all[i % 5],
     }),
   )
 }

@@ -10,7 +10,8 @@ const digits = ascii_set("0123456789")
 const hex_digits = ascii_set("0123456789abcdef")
 const short_escapes = ascii_set(`"\bfnrt`)
 
-// Whether these bytes begin a line that's laid out as `Entry.line` does it, and don't finish it.
+// Whether these bytes begin a line that's laid out as `Entry.line` does it, with or without its
+// nodes, and don't finish it.
 pub fn is_cut_off(line: [u8]) -> Bool {
   if line.trim_partial_char().utf8() is none { return false }
   var scan = Scan { rest: line }
@@ -35,13 +36,16 @@ fn Scan.entry(edit self) {
 
   @literal(`,"waited":`)
   @number()
-  @literal(`,"path":[`)
-  if @peek() != ']' {
-    @string()
-    while @skips(',') { @string() }
+  @literal(`,"path":`)
+  @strings()
+  @literal(`,"`)
+  if @peek() == 'n' {
+    @literal(`nodes":`)
+    @strings()
+    @literal(`,"`)
   }
 
-  @literal(`],"detail":`)
+  @literal(`detail":`)
   @string()
   @literal(`,"ended":"`)
   for byte in "####-##-##T##:##:##Z".bytes {
@@ -49,6 +53,16 @@ fn Scan.entry(edit self) {
   }
 
   @literal(`"}`)
+}
+
+fn Scan.strings(edit self) {
+  @literal("[")
+  if @peek() != ']' {
+    @string()
+    while @skips(',') { @string() }
+  }
+
+  @literal("]")
 }
 
 fn Scan.string(edit self) {

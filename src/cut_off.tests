@@ -19,6 +19,7 @@ test "that includes the middle of a character, an escape or an exponent" {
     figure: each(0.0, 1.25e-7, 1e300),
     waited_ms: 1005,
     path: ["🙂", "a/b"],
+    nodes: if each(false, true) { ["zürich", "s", `"東京"\`] } else { none },
     detail: "exit code 1: \u{1b}\t\u{fffd}",
     ended_seconds: 1_799_314_200,
   }
@@ -46,6 +47,9 @@ test "other unfinished text isn't taken for such a line" {
     start + `"measured","mbits":1.,`,
     start + `"failed","mbits":9`,
     start + `"failed","mbits":null,"waited":0,"path":["ab",]`,
+    start + `"failed","mbits":null,"waited":0,"path":[],"nodes":nu`,
+    start + `"failed","mbits":null,"waited":0,"path":[],"nodes":[7`,
+    start + `"failed","mbits":null,"waited":0,"path":[],"nodes":["a"],"n`,
     start + `"failed","mbits":null,"waited":0,"path":[],"detail":"","ended":"today`,
     start
       + `"failed","mbits":null,"waited":0,"path":[],"detail":"","ended":"2027-01-07T09:30:00Z"}{`,

@@ -20,11 +20,13 @@ pub data Entry {
   mbits: Figure??,  // A null is some(none). It's none only in a line that lacks it.
   waited: Seconds,
   path: List<Text>,
+  nodes: List<Text>??,  // those that the path passes, with both ends. Older lines lack it.
   detail: Text,
   ended: time.Timestamp,
 }
   where mbits is some(figure) and (figure is not none) == (result is :measured),
-    "mbits has to be a number if the result is measured, and otherwise null"
+    "mbits has to be a number if the result is measured, and otherwise null",
+    nodes is not some(none), "nodes has to be a list of names"
 
 Verdict is Json { timed_out as "timed-out" }
 Entry is Json { is_saved = true }

@@ -1,7 +1,7 @@
 import ./helpers { DrawnEntry }
 
 const sample = `{"source":"a","destination":"b","result":"measured","mbits":941.2,"waited":1.5,`
-  + `"path":["a-up","b-up"],"detail":"","ended":"2027-01-07T09:30:00Z"}`
+  + `"path":["a-up","b-up"],"nodes":["a","s1","b"],"detail":"","ended":"2027-01-07T09:30:00Z"}`
 
 test "an entry is written as the ticket shows" {
   entry = Entry {
@@ -11,11 +11,13 @@ test "an entry is written as the ticket shows" {
     mbits: some(941.2),
     waited: 1.5,
     path: ["a-up", "b-up"],
+    nodes: some(["a", "s1", "b"]),
     detail: "",
     ended: time.Timestamp.parse("2027-01-07T10:30:00+01:00"),
   }
 
   expect entry.line() == sample
+  expect Entry { ..entry, nodes: none }.line() == sample.replace(`"nodes":["a","s1","b"],`, "")
   expect Entry { ..entry, result: :timed_out, mbits: some(none) }.line()
     == sample.replace(`"measured","mbits":941.2`, `"timed-out","mbits":null`)
 }
@@ -23,6 +25,7 @@ test "an entry is written as the ticket shows" {
 test "spacing and the order of fields don't matter" {
   line = ` { "ended": "2027-01-07T09:30:00Z", "detail": "", "path": [ "a-up", "b-up" ],`
     + ` "waited": 1.500, "mbits": 9.412e2, "result": "measured", "destination": "b",`
+    + ` "nodes": [ "a", "s1", "b" ],`
     + "\t\"source\": \"a\" }\r"
   expect parse(line).line() == sample
 }

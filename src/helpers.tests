@@ -56,6 +56,7 @@ pub data DrawnEntry {
   figure: Figure,
   waited_ms: u32,
   path: List<Text>,
+  nodes: List<Text>?,
   detail: Text,
   ended_seconds: u32,
 }
@@ -68,6 +69,7 @@ pub fn DrawnEntry.entry(self) -> Entry {
     mbits: if @result is :measured { some(some(@figure)) } else { some(none) },
     waited: F64(@waited_ms) / 1000.0,
     path: @path,
+    nodes: if @nodes is some(names) { some(some(names)) } else { none },
     detail: @detail,
     ended: time.Timestamp.of(Moment.from_seconds(@ended_seconds)),
   }

@@ -58,7 +58,8 @@ fn row(network: Topology, pair: Pair, route: Route, finding: Finding) -> List<Te
   cells
 }
 
-// Whether an entry names this pair, and the links of this route in order.
+// Whether an entry names this pair, and the links of this route in order, and its nodes if it
+// has any.
 pub spec fn is_entry_for(saved: Entry, network: Topology, pair: Pair, route: Route) -> Bool {
   network.nodes.get(pair.source) == saved.source
     and network.nodes.get(pair.destination) == saved.destination
@@ -67,6 +68,7 @@ pub spec fn is_entry_for(saved: Entry, network: Topology, pair: Pair, route: Rou
     and every i, link in path {
       link < network.links.size and network.links[link].name == saved.path[i]
     }
+    and if saved.nodes is some(some(names)) { network.passes(pair.source, path, names) }
 }
 
 // Whether both say "measured", with exactly the same figure.
@@ -85,7 +87,7 @@ pub fn entry_of(
   finding: Finding,
   now: Moment,
 ) -> Entry {
-  claim is_entry_for(result, network, pair, route)
+  claim is_entry_for(result, network, pair, route) and result.nodes is some(some(_))
   claim if finding.outcome is :measured(_) {
     has_figure_of(result, finding.outcome)
   } else {
@@ -113,6 +115,7 @@ pub fn entry_of(
     },
     waited: waited_text(finding).to_float() else panic("a waiting time is a number"),
     path: path.map(link => copy network.links[link].name),
+    nodes: some(some(network.nodes_along(pair.source, path) else panic("a path's links join up"))),
     detail: detail_cell.trim_suffix("\n"),
     ended: time.Timestamp.of(now.round_down(1s)),
   }

@@ -23,7 +23,7 @@ test "a bad line is refused by its number, which counts blank lines" {
 }
 
 test "the message has no other line's number" {
-  _ = parse("\n\n" + `{"nodes": []}`) catch e {
+  _ = parse("\n\n" + `{"links": []}`) catch e {
     expect "{e}" == "line 3 isn't a saved result: the name at column 2 isn't allowed here"
     return
   }

@@ -99,6 +99,39 @@ pub fn Topology.node_named(self, name: Str) -> NodeId {
   @node_ids.get(name) else fail Mistake.unknown_node(name)
 }
 
+// Returns the names of the nodes that these links pass from `start`, with both ends. It's none if
+// the links don't join up.
+pub fn Topology.nodes_along(self, start: NodeId, path: [LinkId]) -> List<Text>? {
+  claim if result is some(names) { @passes(start, path, names) }
+
+  var at = start, names: List<Text> = [@nodes[start]]
+  for count, id in path {
+    invariant @passes(start, path[..count], names) and @nodes.get(at) == names[count]
+
+    if not @links[id].touches(at) { return none }
+    at = @links[id].other_end(at)
+    names.push(@nodes[at])
+  }
+
+  names
+}
+
+// The same for a node and links that are given by name, and that may no longer be there.
+pub fn Topology.nodes_along_named(self, start: Str, path: [Text]) -> List<Text>? {
+  var ids = List<LinkId>()
+  for name in path { ids.push(try @link_ids.get(name)) }
+  @nodes_along(try @node_ids.get(start), ids)
+}
+
+// Whether the names begin with that of `start`, and each link in turn joins one to the next.
+pub spec fn Topology.passes(self, start: NodeId, path: [LinkId], names: [Text]) -> Bool {
+  names.size == path.size + 1 and @nodes.get(start) == names[0] and every i, id in path {
+    @links.get(id) is some(link)
+      and ((@nodes.get(link.a) == names[i] and @nodes.get(link.b) == names[i + 1])
+        or (@nodes.get(link.b) == names[i] and @nodes.get(link.a) == names[i + 1]))
+  }
+}
+
 pub fn Topology.static_route(self, at: NodeId, destination: NodeId) -> LinkId? {
   claim if result is some(id) { id < @links.size and @links[id].touches(at) }
 
