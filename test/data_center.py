@@ -1,0 +1,49 @@
+#!/usr/bin/env python3
+# The first probe starts within 20 s in a data center of 50,000 servers, and every path is right.
+import json, os, signal, subprocess, time
+from pathlib import Path
+
+PROMPTLY = 20
+COUNT, RACK = 50_000, 40
+servers = [f"h{i}" for i in range(COUNT)]
+leaves = [f"leaf{i}" for i in range(COUNT // RACK)]
+spines = [f"sp{i}" for i in range(4)]
+
+def leaf_of(i): return leaves[i // RACK]
+def link(a, b, **more): return {"name": f"{a}-{b}", "between": [a, b], **more}
+
+uplinks = [link(server, leaf_of(i)) for i, server in enumerate(servers)]
+fabric = [link(leaf, spine) for leaf in leaves for spine in spines]
+plain = {"nodes": servers + leaves + spines, "servers": servers, "links": uplinks + fabric}
+
+# Each server has one pair, with the next rack.
+pairs = [(i, (i + RACK) % COUNT) for i in range(COUNT)]
+
+def path_by(spine, i, j):
+    return [f"h{i}-{leaf_of(i)}", f"{leaf_of(i)}-{spine}", f"{leaf_of(j)}-{spine}", f"h{j}-{leaf_of(j)}"]
+
+def expect_paths(topology, lines, paths):
+    Path("net.json").write_text(json.dumps(topology))
+    Path("pairs.txt").write_text("\n".join(lines))
+    probed = Path("probed")
+    probed.unlink(missing_ok=True)
+    due = time.monotonic() + PROMPTLY
+    options = "--topology net.json --pairs pairs.txt sh -c".split()
+    prober = subprocess.Popen(
+        [os.environ["PROGRAM"], *options, "touch probed; sleep 60"], stdout=subprocess.PIPE, text=True)
+    try:
+        while not probed.exists():
+            assert prober.poll() is None, "the prober ended by itself"
+            assert time.monotonic() < due, f"no probe started within {PROMPTLY} s"
+            time.sleep(0.01)
+        print(f"{time.monotonic() - due + PROMPTLY:.1f} s")
+        prober.send_signal(signal.SIGTERM)
+        report = prober.communicate(timeout=60)[0]
+    finally:
+        prober.kill()
+
+    assert [row.split()[5].split(",") for row in report.splitlines()[1:]] == paths
+
+lines = [f"h{i} h{j}" for i, j in pairs]
+by_first_spine = [path_by("sp0", i, j) for i, j in pairs]
+expect_paths(plain, lines, by_first_spine)
