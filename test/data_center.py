@@ -1,6 +1,6 @@
 #!/usr/bin/env python3
 # The first probe starts within 20 s in a data center of 50,000 servers, and every path is right.
-import json, os, signal, subprocess, time
+import json, os, random, signal, subprocess, time
 from pathlib import Path
 
 PROMPTLY = 20
@@ -47,3 +47,21 @@ def expect_paths(topology, lines, paths):
 lines = [f"h{i} h{j}" for i, j in pairs]
 by_first_spine = [path_by("sp0", i, j) for i, j in pairs]
 expect_paths(plain, lines, by_first_spine)
+
+# So it does however the pairs are ordered or steered, and whatever else the network has.
+shuffled = random.Random(1).sample(range(COUNT), COUNT)
+expect_paths(plain, [lines[n] for n in shuffled], [by_first_spine[n] for n in shuffled])
+
+by_own_spine = [path_by(spines[j % 4], i, j) for i, j in pairs]
+expect_paths(plain, [f"h{i} h{j} via {spines[j % 4]}" for i, j in pairs], by_own_spine)
+
+routes = [{"at": leaf_of(i), "to": f"h{j}", "via": f"{leaf_of(i)}-{spines[j % 4]}"} for i, j in pairs]
+expect_paths(plain | {"routes": routes}, lines, by_own_spine)
+
+standby = [link(server, leaves[i // RACK ^ 1], cost=9) for i, server in enumerate(servers)]
+expect_paths(plain | {"links": uplinks + standby + fabric}, lines, by_first_spine)
+
+priced = [each | {"cost": 1 + i % 3} for i, each in enumerate(uplinks)]
+expect_paths(plain | {"links": priced + fabric}, lines, by_first_spine)
+
+expect_paths(plain | {"servers": []}, lines, by_first_spine)
