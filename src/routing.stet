@@ -3,7 +3,7 @@
 part routing_proofs
 
 import graph
-import ./topology { Link, LinkId, NodeId, Topology }
+import ./topology { Cost, Link, LinkId, NodeId, Topology }
 
 // A graph has at most 2^30 links, and each costs less than 2^32.
 const max_way_cost = 1 << 62
@@ -86,20 +86,31 @@ fn route_legs(topology: Topology, legs: [Leg]) -> List<Route> {
   claim result.size == legs.size
   claim every i, route in result { is_sound(topology, legs[i], route) }
 
-  // A destination's table takes a search of the whole network, so its legs share one.
+  links_at = links_by_node(topology)
+  core = core_edges(topology, links_at)
+  legs_to = List.filled_by(legs.size, i => i).group_by(i => legs[i].destination)
+
+  // A search takes in every switch, so destinations that are cabled alike share one.
+  alike = group_by_last_hops(topology, links_at, legs_to.keys())
   var routes = List<Route?>.filled(legs.size, none)
-  for destination, indexes in List.filled_by(legs.size, i => i).group_by(i => legs[i].destination) {
+  for hops, destinations in alike {
     invariant routes.size == legs.size and are_right_so_far(topology, legs, routes)
 
-    costs = least_costs(topology, destination)
-    next_links = forwarding_table(topology, destination, costs)
-    for i in indexes {
+    costs = switch_costs(topology, core, hops)
+    for destination in destinations {
       invariant routes.size == legs.size and are_right_so_far(topology, legs, routes)
 
-      route = follow(topology, next_links, legs[i])
-      prove legs[i].destination == destination
-      prove is_leg_routed(topology, legs[i], route)
-      routes[i] = route
+      proof switch_costs_are_enough(topology, destination, hops, costs)
+      var chosen = Map<NodeId, LinkId?>()
+      for i in legs_to[destination] {
+        invariant routes.size == legs.size and are_right_so_far(topology, legs, routes)
+        invariant is_part_of(chosen, whole_table(topology, destination, costs))
+
+        route = follow(topology, links_at, costs, edit chosen, legs[i])
+        prove legs[i].destination == destination
+        prove is_leg_routed(topology, legs[i], route)
+        routes[i] = route
+      }
     }
   }
 
@@ -111,17 +122,100 @@ fn is_other_server(topology: Topology, node: NodeId, destination: NodeId) -> Boo
   node != destination and topology.is_server[node]
 }
 
-// Returns the cost of each node's cheapest way to `destination`, if it has one.
-fn least_costs(topology: Topology, destination: NodeId) -> List<Int?> {
-  claim result.size == topology.nodes.size
-  claim are_least_costs(topology, destination, result)
+// Returns the links that end at each node.
+fn links_by_node(topology: Topology) -> List<List<LinkId>> {
+  claim are_links_by_node(topology, result, among: topology.links.size)
 
-  (edges, edge_costs) = search_edges(topology, destination)
-  network = graph.Network.from_edges(topology.nodes.size, edges)
-    else panic("a topology's links join its own nodes")
+  var links_at = List.filled(topology.nodes.size, List<LinkId>())
+  for id, link in topology.links {
+    invariant are_links_by_node(topology, links_at, among: id)
+
+    links_at[link.a].push(id)
+    links_at[link.b].push(id)
+  }
+
+  links_at
+}
+
+// Whether a cheapest way could pass through the node. That leaves out a node with just one link,
+// even if it isn't listed as a server.
+fn is_switch(topology: Topology, links_at: [List<LinkId>], node: NodeId) -> Bool {
+  proved require are_links_by_node(topology, links_at, among: topology.links.size)
+  claim result == can_pass_on(topology, node)
+
+  own_links = links_at[node]
+  not topology.is_server[node] and own_links.any(id => id != own_links[0])
+}
+
+// The links between switches, as an edge each way.
+data Core { edges: List<(Int, Int)>, costs: List<u32> }
+
+fn core_edges(topology: Topology, links_at: [List<LinkId>]) -> Core {
+  proved require are_links_by_node(topology, links_at, among: topology.links.size)
+  claim are_core_edges(topology, result.edges, result.costs)
+
+  var edges = List<(Int, Int)>(), costs = List<u32>()
+  for link in topology.links {
+    if not (is_switch(topology, links_at, link.a) and is_switch(topology, links_at, link.b)) {
+      continue
+    }
+
+    edges.push((link.a, link.b))
+    costs.push(link.cost)
+    edges.push((link.b, link.a))
+    costs.push(link.cost)
+  }
+
+  Core { edges, costs }
+}
+
+// One of a destination's links, by the node at its other end.
+data Hop { from: NodeId, cost: Cost }
+
+fn group_by_last_hops(
+  topology: Topology,
+  links_at: [List<LinkId>],
+  destinations: [NodeId],
+) -> Map<List<Hop>, List<NodeId>> {
+  proved require are_links_by_node(topology, links_at, among: topology.links.size)
+  claim are_grouped(topology, result)
+
+  var groups = Map<List<Hop>, List<NodeId>>()
+  for destination in destinations {
+    invariant are_grouped(topology, groups)
+
+    groups.get_or_insert(last_hops(topology, links_at, destination), []).push(destination)
+  }
+
+  groups
+}
+
+fn last_hops(topology: Topology, links_at: [List<LinkId>], destination: NodeId) -> List<Hop> {
+  proved require are_links_by_node(topology, links_at, among: topology.links.size)
+  claim are_last_hops(topology, destination, result)
+
+  links_at[destination].map(id => {
+    link = topology.links[id]
+    Hop { from: link.other_end(destination), cost: link.cost }
+  })
+}
+
+// Returns the cost of each switch's cheapest way across the core and then over one of the hops, if
+// it has one. The other nodes' entries aren't to be used.
+fn switch_costs(topology: Topology, core: Core, hops: [Hop]) -> List<Int?> {
+  proved require are_core_edges(topology, core.edges, core.costs)
+  proved require every hop in hops { hop.from < topology.nodes.size }
+  claim are_switch_costs(topology, hops, result)
+
+  // The search spreads out from an extra node, which stands for the destination.
+  start = topology.nodes.size
+  edges = core.edges + hops.map(hop => (Int(start), Int(hop.from)))
+  edge_costs = core.costs + hops.map(hop => u32(hop.cost))
+  network =
+    graph.Network.from_edges(start + 1, edges) else panic("a topology's links join its own nodes")
 
   // allow(slow-guard): the list of starts has one item.
-  cheapest = network.shortest_paths([destination], edge_costs)
+  cheapest = network.shortest_paths([start], edge_costs)
   costs = List.filled_by(topology.nodes.size, node => cheapest.cost(node))
 
   // The library's claims leave out that its sums stay in range, so the proof needs this test.
@@ -129,71 +223,66 @@ fn least_costs(topology: Topology, destination: NodeId) -> List<Int?> {
     panic("a cheapest way crosses no link twice")
   }
 
-  prove every link in topology.links { is_no_shortcut(topology, destination, link, costs) }
-
   costs
 }
 
-// Returns the edges of a search that spreads out from `destination`, and the cost of each. They
-// lead to other servers, whose own traffic needs a way too, but not on from them.
-fn search_edges(topology: Topology, destination: NodeId) -> (List<(Int, Int)>, List<u32>) {
-  claim are_search_edges(topology, destination, result.0, result.1)
+// Returns the link on which a node sends traffic for `destination`: its static route if it has one,
+// or else the first link in the file that begins a cheapest way there.
+fn next_link(
+  topology: Topology,
+  links_at: [List<LinkId>],
+  destination: NodeId,
+  costs: [Int?],
+  at: NodeId,
+) -> LinkId? {
+  proved require are_links_by_node(topology, links_at, among: topology.links.size)
+  proved require settle_routing(topology, destination, costs), at != destination
+  claim whole_table(topology, destination, costs).get(at) == some(result)
 
-  var edges = List<(Int, Int)>(), costs = List<u32>()
-  edges.reserve(2 * topology.links.size)
-  costs.reserve(2 * topology.links.size)
-  for link in topology.links {
-    if not is_other_server(topology, link.a, destination) {
-      edges.push((link.a, link.b))
-      costs.push(link.cost)
+  own_links = links_at[at]
+  if topology.static_route(at, destination) is some(fixed) { return fixed }
+  var best: (Int, LinkId)? = none
+  for count, id in own_links {
+    invariant is_best(topology, destination, costs, at, best, among: own_links[..count])
+
+    link = topology.links[id]
+    next = link.other_end(at)
+    if next != destination and not is_switch(topology, links_at, next) { continue }
+    onward = if next == destination { 0 } else { costs[next] else continue }
+    cost = onward + link.cost
+    if best is some((least, first)) and (least < cost or (least == cost and first < id)) {
+      continue
     }
 
-    if not is_other_server(topology, link.b, destination) {
-      edges.push((link.b, link.a))
-      costs.push(link.cost)
-    }
+    best = (cost, id)
   }
 
-  (edges, costs)
+  proof best_is_chosen(topology, destination, costs, at, best, own_links)
+  best.map(((_, id)) => id)
 }
 
-// Returns the link on which each node sends traffic for `destination`: its static route if it has
-// one, or else the first link in the file that begins a cheapest way there.
-fn forwarding_table(topology: Topology, destination: NodeId, costs: [Int?]) -> List<LinkId?> {
-  proved require costs.size == topology.nodes.size
-  claim is_table(topology.links, result)
-  claim is_routing(topology, destination, costs, result)
-
-  var next_links = List.filled_by(topology.nodes.size, at => topology.static_route(at, destination))
-  for id, link in topology.links {
-    // Each node has made its choice among the links so far.
-    invariant every at, next in next_links {
-      is_choice(topology, destination, costs, at, next, among: id)
-    }
-
-    (some(from_a), some(from_b)) = (costs[link.a], costs[link.b]) else continue
-    if (from_a - from_b).abs() != link.cost { continue }
-    (at, next) = if from_a > from_b { (link.a, link.b) } else { (link.b, link.a) }
-
-    // A way through a server doesn't count, even if it costs the same as one that does.
-    if next_links[at] is none and not is_other_server(topology, next, destination) {
-      next_links[at] = id
-    }
-  }
-
-  next_links
-}
-
-// Follows a forwarding table from the leg's source.
-fn follow(topology: Topology, next_links: [LinkId?], leg: Leg) -> Route {
-  proved require is_table(topology.links, next_links)
+// Follows each node's next link from the leg's source. `chosen` keeps the ones that have been
+// worked out, for the other legs with the same destination.
+fn follow(
+  topology: Topology,
+  links_at: [List<LinkId>],
+  costs: [Int?],
+  edit chosen: Map<NodeId, LinkId?>,
+  leg: Leg,
+) -> Route {
+  proved require are_links_by_node(topology, links_at, among: topology.links.size)
+  proved require settle_routing(topology, leg.destination, costs)
+  proved require is_part_of(chosen, whole_table(topology, leg.destination, costs))
+  claim is_part_of(chosen, whole_table(topology, leg.destination, costs))
   claim if result is :path(path) { is_leg_path(topology.links, leg, path) }
-  claim follows(topology, next_links, leg, result)
+  claim follows(topology, whole_table(topology, leg.destination, costs), leg, result)
   claim if leg.source == leg.destination { result is :path(path) and path.is_empty() }
 
+  spec next_links = whole_table(topology, leg.destination, costs)
   links = topology.links
   var path = List<LinkId>(), at = leg.source, visited = Set.of([leg.source])
   while at != leg.destination {
+    invariant is_part_of(chosen, next_links)
     invariant leads_to(links, leg.source, path, at)
     invariant is_way(topology, leg.source, path, at)
     invariant path.is_empty() or may_enter(topology, leg.destination, at)
@@ -209,7 +298,11 @@ fn follow(topology: Topology, next_links: [LinkId?], leg: Leg) -> Route {
           and stays_in(topology, leg.destination, next_links, node, visited))
     }
 
-    id = next_links[at] else {
+    if not chosen.has(at) {
+      chosen[at] = next_link(topology, links_at, leg.destination, costs, at)
+    }
+
+    id = chosen[at] else {
       proof never_arrives_from(topology, next_links, visited, leg)
       return :unreachable(:no_route(at))
     }

@@ -112,29 +112,384 @@ proof fn arrives_within_its_cost(
   }
 }
 
-// Whether each edge runs along a link, from an end that traffic may enter, and the links have
-// all such edges.
-spec fn are_search_edges(
-  topology: Topology,
-  destination: NodeId,
-  edges: [(Int, Int)],
-  costs: [u32],
-) -> Bool {
+// Whether each node has just its own links, of the first `among`.
+spec fn are_links_by_node(topology: Topology, links_at: [List<LinkId>], among: Int) -> Bool {
+  links_at.size == topology.nodes.size
+    and (every at, ids in links_at {
+      every id in ids { id < topology.links.size and topology.links[id].touches(at) }
+    })
+    and every id, link in topology.links {
+      if id < among {
+        link.a < links_at.size
+          and link.b < links_at.size
+          and links_at[link.a].has(id)
+          and links_at[link.b].has(id)
+      }
+    }
+}
+
+// Whether the node isn't a server, and has two links or more.
+spec fn can_pass_on(topology: Topology, node: Int) -> Bool {
+  topology.is_server.get(node) == false and any i, first in topology.links {
+    (node == first.a or node == first.b)
+      and any j, second in topology.links { (node == second.a or node == second.b) and i != j }
+  }
+}
+
+spec fn is_core(topology: Topology, link: Link) -> Bool {
+  can_pass_on(topology, link.a) and can_pass_on(topology, link.b)
+}
+
+// Whether each edge runs along a link of the core, and each of those has an edge each way.
+spec fn are_core_edges(topology: Topology, edges: [(Int, Int)], costs: [u32]) -> Bool {
   costs.size == edges.size
     and (every e, edge in edges {
-      may_enter(topology, destination, edge.0) and any link in topology.links {
-        costs[e] == link.cost
-          and ((edge.0 == link.a and edge.1 == link.b) or (edge.0 == link.b and edge.1 == link.a))
+      any link in topology.links {
+        is_core(topology, link) and costs[e] == link.cost and joins(link, edge.0, edge.1)
       }
     })
     and every link in topology.links {
-      (if may_enter(topology, destination, link.a) {
+      if is_core(topology, link) {
         has_edge(edges, costs, link.a, link.b, link.cost)
-      })
-        and (if may_enter(topology, destination, link.b) {
-          has_edge(edges, costs, link.b, link.a, link.cost)
-        })
+          and has_edge(edges, costs, link.b, link.a, link.cost)
+      }
     }
+}
+
+spec fn joins(link: Link, from: Int, to: Int) -> Bool {
+  (from == link.a and to == link.b) or (from == link.b and to == link.a)
+}
+
+// Whether the hops are just the destination's links.
+spec fn are_last_hops(topology: Topology, destination: NodeId, hops: [Hop]) -> Bool {
+  destination < topology.nodes.size
+    and (every hop in hops {
+      any link in topology.links { is_hop(link, destination, hop) }
+    })
+    and every link in topology.links {
+      if link.touches(destination) {
+        any hop in hops { is_hop(link, destination, hop) }
+      }
+    }
+}
+
+spec fn is_hop(link: Link, destination: NodeId, hop: Hop) -> Bool {
+  hop.cost == link.cost and joins(link, hop.from, destination)
+}
+
+spec fn are_in_range(topology: Topology, costs: [Int?]) -> Bool {
+  costs.size == topology.nodes.size and every known in costs {
+    if known is some(cost) { 0 <= cost <= max_way_cost }
+  }
+}
+
+// Whether `costs` solves Bellman's equations for the hops and the core.
+spec fn are_switch_costs(topology: Topology, hops: [Hop], costs: [Int?]) -> Bool {
+  are_in_range(topology, costs)
+    and (every hop in hops { costs.get(hop.from) is some(some(cost)) and cost <= hop.cost })
+    and (every link in topology.links {
+      if is_core(topology, link) {
+        is_relaxed(costs, link.a, link.b, link.cost)
+          and is_relaxed(costs, link.b, link.a, link.cost)
+      }
+    })
+    and every node, known in costs {
+      if known is some(cost) {
+        (any hop in hops { hop.from == node and hop.cost == cost }) or any link in topology.links {
+          is_core(topology, link) and gives_cost(link, costs, node)
+        }
+      }
+    }
+}
+
+spec fn is_relaxed(costs: [Int?], from: Int, to: Int, cost: Int) -> Bool {
+  if costs.get(to) is some(some(onward)) {
+    costs.get(from) is some(some(whole)) and whole <= cost + onward
+  }
+}
+
+spec fn gives_cost(link: Link, costs: [Int?], node: Int) -> Bool {
+  (some(some(a)), some(some(b))) = (costs.get(link.a), costs.get(link.b)) else return false
+  (node == link.a and a == link.cost + b) or (node == link.b and b == link.cost + a)
+}
+
+// The cost of the cheapest way from `at` that begins with this link, given the switches' costs.
+spec fn cost_by(
+  topology: Topology,
+  destination: NodeId,
+  costs: [Int?],
+  at: Int,
+  link: Link,
+) -> Int? {
+  next = if at == link.a { link.b } else { link.a }
+  if at != link.a and at != link.b { return none }
+  if next == destination { return link.cost }
+  if not can_pass_on(topology, next) { return none }
+  some(some(onward)) = costs.get(next) else return none
+  onward + link.cost
+}
+
+// The least of those for the first `among` links.
+spec fn least_cost(
+  topology: Topology,
+  destination: NodeId,
+  costs: [Int?],
+  at: Int,
+  among: Int,
+) -> Int? {
+  decreases among
+  claim every id, link in topology.links {
+    if id < among and cost_by(topology, destination, costs, at, link) is some(cost) {
+      result is some(least) and least <= cost
+    }
+  }
+
+  claim if result is not none {
+    any link in topology.links { cost_by(topology, destination, costs, at, link) == result }
+  }
+
+  if among <= 0 { return none }
+  earlier = least_cost(topology, destination, costs, at, among - 1)
+  link = topology.links.get(among - 1) else return earlier
+  cost = cost_by(topology, destination, costs, at, link) else return earlier
+  if earlier is some(least) and least <= cost { earlier } else { cost }
+}
+
+// Every node's cost and next link. The code never needs them all, but the claims speak of them.
+spec fn whole_costs(topology: Topology, destination: NodeId, costs: [Int?]) -> [Int?] {
+  range_list(0, topology.nodes.size).map(at => {
+    if at == destination {
+      some(0)
+    } else {
+      least_cost(topology, destination, costs, at, topology.links.size)
+    }
+  })
+}
+
+spec fn whole_table(topology: Topology, destination: NodeId, costs: [Int?]) -> [LinkId?] {
+  whole = whole_costs(topology, destination, costs)
+  range_list(0, topology.nodes.size).map(at => {
+    topology.static_routes.get((at, destination)) else topology.links.find_where(
+      link => begins_cheapest_way(topology, destination, link, whole, at)
+    )
+  })
+}
+
+spec fn is_part_of(chosen: Map<NodeId, LinkId?>, next_links: [LinkId?]) -> Bool {
+  every at, next in chosen { next_links.get(at) == some(next) }
+}
+
+// Whether `best` is the least cost by any of these links, and the first of them in the file to give
+// it.
+spec fn is_best(
+  topology: Topology,
+  destination: NodeId,
+  costs: [Int?],
+  at: Int,
+  best: (Int, LinkId)?,
+  among: [LinkId],
+) -> Bool {
+  (if best is some((least, first)) {
+    topology.links.get(first) is some(link)
+      and cost_by(topology, destination, costs, at, link) == least
+  })
+    and every id in among {
+      if topology.links.get(id) is some(link)
+          and cost_by(topology, destination, costs, at, link) is some(cost) {
+        best is some((least, first)) and (least < cost or (least == cost and first <= id))
+      }
+    }
+}
+
+spec fn are_grouped(topology: Topology, groups: Map<List<Hop>, List<NodeId>>) -> Bool {
+  every hops, destinations in groups {
+    (every hop in hops { hop.from < topology.nodes.size })
+      and every destination in destinations { are_last_hops(topology, destination, hops) }
+  }
+}
+
+// Whether the switches' costs lead to the routing that README.md describes.
+spec fn settle_routing(topology: Topology, destination: NodeId, costs: [Int?]) -> Bool {
+  whole = whole_costs(topology, destination, costs)
+  next_links = whole_table(topology, destination, costs)
+  are_in_range(topology, costs)
+    and is_completion(topology, destination, costs, whole)
+    and are_least_costs(topology, destination, whole)
+    and is_routing(topology, destination, whole, next_links)
+    and is_table(topology.links, next_links)
+}
+
+// Whether `whole` has each node's least cost by any link, which for a switch is the one it had.
+spec fn is_completion(
+  topology: Topology,
+  destination: NodeId,
+  costs: [Int?],
+  whole: [Int?],
+) -> Bool {
+  whole.size == topology.nodes.size
+    and costs.size == whole.size
+    and whole.get(destination) == some(some(0))
+    and (every link in topology.links { link.a < whole.size and link.b < whole.size })
+    and every at, known in whole {
+      if at != destination {
+        known == least_cost(topology, destination, costs, at, topology.links.size)
+          and if can_pass_on(topology, at) { known == costs[at] }
+      }
+    }
+}
+
+proof fn switch_costs_are_enough(
+  topology: Topology,
+  destination: NodeId,
+  hops: [Hop],
+  costs: [Int?],
+) {
+  require are_last_hops(topology, destination, hops), are_switch_costs(topology, hops, costs)
+  require every link in topology.links {
+    link.a < topology.nodes.size and link.b < topology.nodes.size
+  }
+
+  claim settle_routing(topology, destination, costs)
+
+  whole = whole_costs(topology, destination, costs)
+  prove every at in 0..costs.size {
+    if at != destination and can_pass_on(topology, at) {
+      least_cost(topology, destination, costs, at, topology.links.size) == costs[at]
+    }
+  } by {
+    if at != destination and can_pass_on(topology, at) {
+      switch_keeps_its_cost(topology, destination, hops, costs, at)
+    }
+  }
+
+  prove is_completion(topology, destination, costs, whole)
+  completion_is_least(topology, destination, costs, whole)
+  table_is_routing(topology, destination, costs)
+}
+
+proof fn switch_keeps_its_cost(
+  topology: Topology,
+  destination: NodeId,
+  hops: [Hop],
+  costs: [Int?],
+  at: Size,
+) {
+  require are_last_hops(topology, destination, hops), are_switch_costs(topology, hops, costs)
+  require at < costs.size, at != destination, can_pass_on(topology, at)
+  claim least_cost(topology, destination, costs, at, topology.links.size) == costs[at]
+
+  prove every link in topology.links {
+    if cost_by(topology, destination, costs, at, link) is some(cost) {
+      costs[at] is some(least) and least <= cost
+    }
+  }
+
+  prove if costs[at] is some(least) {
+    any link in topology.links {
+      cost_by(topology, destination, costs, at, link) is some(cost) and cost <= least
+    }
+  }
+}
+
+proof fn completion_is_least(
+  topology: Topology,
+  destination: NodeId,
+  costs: [Int?],
+  whole: [Int?],
+) {
+  require are_in_range(topology, costs), is_completion(topology, destination, costs, whole)
+  claim are_least_costs(topology, destination, whole)
+
+  prove every known in whole {
+    if known is some(cost) { cost >= 0 }
+  }
+
+  prove every id, link in topology.links { is_no_shortcut(topology, destination, link, whole) } by {
+    way_on_is_counted(topology, destination, costs, whole, id, link.a, link.b)
+    way_on_is_counted(topology, destination, costs, whole, id, link.b, link.a)
+  }
+
+  prove every at, known in whole {
+    if known is not none and at != destination {
+      any link in topology.links { begins_cheapest_way(topology, destination, link, whole, at) }
+    }
+  } by {
+    if at != destination {
+      cheapest_links_agree(topology, destination, costs, whole, at)
+    }
+  }
+}
+
+// `cost_by` counts each link that traffic may take, unless it leads to a node that has no other.
+// The way on from there comes straight back.
+proof fn way_on_is_counted(
+  topology: Topology,
+  destination: NodeId,
+  costs: [Int?],
+  whole: [Int?],
+  id: Size,
+  at: Size,
+  next: Size,
+) {
+  require is_completion(topology, destination, costs, whole)
+  require id < topology.links.size, joins(topology.links[id], at, next)
+  claim if may_enter(topology, destination, next) and whole[next] is some(onward) {
+    cost_by(topology, destination, costs, at, topology.links[id])
+        == onward + topology.links[id].cost
+      or (whole[at] is some(cost) and onward == cost + topology.links[id].cost)
+  }
+}
+
+proof fn cheapest_links_agree(
+  topology: Topology,
+  destination: NodeId,
+  costs: [Int?],
+  whole: [Int?],
+  at: Size,
+) {
+  require is_completion(topology, destination, costs, whole), at < whole.size, at != destination
+  claim every id, link in topology.links {
+    begins_cheapest_way(topology, destination, link, whole, at)
+      == (whole[at] is not none and cost_by(topology, destination, costs, at, link) == whole[at])
+  } by {
+    way_on_is_counted(topology, destination, costs, whole, id, link.a, link.b)
+    way_on_is_counted(topology, destination, costs, whole, id, link.b, link.a)
+  }
+}
+
+proof fn table_is_routing(topology: Topology, destination: NodeId, costs: [Int?]) {
+  claim is_routing(
+    topology,
+    destination,
+    whole_costs(topology, destination, costs),
+    whole_table(topology, destination, costs),
+  )
+
+  claim is_table(topology.links, whole_table(topology, destination, costs))
+}
+
+// Only a node's own links have a cost from it, so the best of those is its choice.
+proof fn best_is_chosen(
+  topology: Topology,
+  destination: NodeId,
+  costs: [Int?],
+  at: NodeId,
+  best: (Int, LinkId)?,
+  own_links: [LinkId],
+) {
+  require settle_routing(topology, destination, costs), at < costs.size, at != destination
+  require not topology.static_routes.has((at, destination))
+  require every id, link in topology.links {
+    if link.touches(at) { own_links.has(id) }
+  }
+
+  require is_best(topology, destination, costs, at, best, among: own_links)
+  claim whole_table(topology, destination, costs).get(at) is some(next)
+    and if best is some((_, id)) { next == id } else { next is none }
+
+  whole = whole_costs(topology, destination, costs)
+  cheapest_links_agree(topology, destination, costs, whole, at)
+  prove if best is some((least, _)) { whole[at] == least } else { whole[at] is none }
 }
 
 spec fn has_edge(edges: [(Int, Int)], costs: [u32], from: Int, to: Int, cost: Int) -> Bool {

@@ -1,16 +1,18 @@
 #!/usr/bin/env python3
 # Whenever a signal comes, it ends the prober promptly, and if a probe has run there's a whole report.
 # This network's paths take seconds to work out, and on the simulated machine they'd take no time.
+# That's because each link has a cost of its own, so no two destinations are cabled alike.
 import itertools, json, os, signal, subprocess, time
 from pathlib import Path
 
 PROMPTLY = 3
 SIGNALS = [signal.SIGTERM, signal.SIGINT, signal.SIGHUP]
 
-servers = [f"s{number}" for number in range(12_000)]
-racks = [f"r{number}" for number in range(300)]
+servers = [f"s{number}" for number in range(30_000)]
+racks = [f"r{number}" for number in range(750)]
 above = {rack: "core" for rack in racks} | {s: racks[i // 40] for i, s in enumerate(servers)}
-links = [{"name": node, "between": [node, parent]} for node, parent in above.items()]
+links = [{"name": node, "between": [node, parent], "cost": 1 + i}
+         for i, (node, parent) in enumerate(above.items())]
 pairs = [["s0", server] for server in servers[1:]]
 Path("net.json").write_text(json.dumps({"nodes": ["core", *above], "links": links}))
 Path("pairs.txt").write_text("\n".join(" ".join(pair) for pair in pairs))
