@@ -3,10 +3,10 @@ import ./entry { Entry }
 import ./report
 import ./routing { Pair, Route }
 import ./runner { Finding }
-import ./topology { Topology }
+import ./topology { LinkId, NodeId, Topology }
 
-// What a figure is for. These are names, since the topology may have changed between the runs.
-data Subject { source: Text, destination: Text, path: List<Text>, nodes: List<Text> }
+// What a figure is for.
+data Subject { source: NodeId, destination: NodeId, path: List<LinkId> }
 
 // Returns a finding for each pair that one of the entries stands in for, in the pairs' order.
 pub fn earlier_findings(
@@ -36,32 +36,25 @@ pub fn earlier_findings(
     }
   }
 
-  wanted = List.filled_by(pairs.size, i => subject_of_pair(network, pairs[i], routes[i]))
+  wanted = List.filled_by(pairs.size, i => subject_of_pair(pairs[i], routes[i]))
   offered = entries.map(each => subject_of_figure(network, each))
   assign(wanted, offered).map(chosen => chosen.map(at => finding_from(entries[at], at)))
 }
 
-fn subject_of_pair(network: Topology, pair: Pair, route: Route) -> Subject? {
+fn subject_of_pair(pair: Pair, route: Route) -> Subject? {
   :path(path) = route else return none
-  Subject {
-    source: network.nodes[pair.source],
-    destination: network.nodes[pair.destination],
-    path: path.map(link => copy network.links[link].name),
-    nodes: network.nodes_along(pair.source, path) else panic("a path's links join up"),
-  }
+  Subject { source: pair.source, destination: pair.destination, path }
 }
 
+// The topology may have changed between the runs. So this is none if it lacks one of the line's
+// names, or if the line has nodes, and its links now pass others.
 fn subject_of_figure(network: Topology, saved: Entry) -> Subject? {
   if saved.result is not :measured { return none }
-
-  // A line without nodes is taken to have passed those that its links pass now.
-  nodes = if saved.nodes is some(some(names)) {
-    copy names
-  } else {
-    try network.nodes_along_named(saved.source, saved.path)
-  }
-
-  Subject { source: saved.source, destination: saved.destination, path: saved.path, nodes }
+  source = network.node_named(saved.source) catch _ { return none }
+  destination = network.node_named(saved.destination) catch _ { return none }
+  path = try network.links_named(saved.path)
+  if saved.nodes is some(some(names)) and network.nodes_along(source, path) != names { return none }
+  Subject { source, destination, path }
 }
 
 fn finding_from(saved: Entry, position: Size) -> Finding {

@@ -41,7 +41,8 @@ pub type Topology {
   pub readonly static_routes: Map<(NodeId, NodeId), LinkId> = Map(),
 }
   claim @is_server.size == @nodes.size
-  claim every _, id in @link_ids { id < @links.size }
+  claim every name, id in @node_ids { id < @nodes.size and @nodes[id] == name }
+  claim every name, id in @link_ids { id < @links.size and @links[id].name == name }
   claim every key, id in @static_routes { id < @links.size and @links[id].touches(key.0) }
 
 // The file's own shape, which refers to nodes and links by name.
@@ -99,6 +100,18 @@ pub fn Topology.node_named(self, name: Str) -> NodeId {
   @node_ids.get(name) else fail Mistake.unknown_node(name)
 }
 
+// Returns none if any of them is unknown.
+pub fn Topology.links_named(self, names: [Text]) -> List<LinkId>? {
+  claim if result is some(ids) {
+    ids.size == names.size
+      and every i, id in ids { id < @links.size and @links[id].name == names[i] }
+  }
+
+  var ids = List<LinkId>()
+  for name in names { ids.push(try @link_ids.get(name)) }
+  ids
+}
+
 // Returns the names of the nodes that these links pass from `start`, with both ends. It's none if
 // the links don't join up.
 pub fn Topology.nodes_along(self, start: NodeId, path: [LinkId]) -> List<Text>? {
@@ -114,13 +127,6 @@ pub fn Topology.nodes_along(self, start: NodeId, path: [LinkId]) -> List<Text>? 
   }
 
   names
-}
-
-// The same for a node and links that are given by name, and that may no longer be there.
-pub fn Topology.nodes_along_named(self, start: Str, path: [Text]) -> List<Text>? {
-  var ids = List<LinkId>()
-  for name in path { ids.push(try @link_ids.get(name)) }
-  @nodes_along(try @node_ids.get(start), ids)
 }
 
 // Whether the names begin with that of `start`, and each link in turn joins one to the next.
