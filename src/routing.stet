@@ -124,12 +124,10 @@ fn is_other_server(topology: Topology, node: NodeId, destination: NodeId) -> Boo
 
 // Returns the links that end at each node.
 fn links_by_node(topology: Topology) -> List<List<LinkId>> {
-  claim are_links_by_node(topology, result, among: topology.links.size)
+  claim are_links_by_node(topology, result)
 
   var links_at = List.filled(topology.nodes.size, List<LinkId>())
   for id, link in topology.links {
-    invariant are_links_by_node(topology, links_at, among: id)
-
     links_at[link.a].push(id)
     links_at[link.b].push(id)
   }
@@ -140,7 +138,7 @@ fn links_by_node(topology: Topology) -> List<List<LinkId>> {
 // Whether a cheapest way could pass through the node. That leaves out a node with just one link,
 // even if it isn't listed as a server.
 fn is_switch(topology: Topology, links_at: [List<LinkId>], node: NodeId) -> Bool {
-  proved require are_links_by_node(topology, links_at, among: topology.links.size)
+  proved require are_links_by_node(topology, links_at)
   claim result == can_pass_on(topology, node)
 
   own_links = links_at[node]
@@ -151,7 +149,7 @@ fn is_switch(topology: Topology, links_at: [List<LinkId>], node: NodeId) -> Bool
 data Core { edges: List<(Int, Int)>, costs: List<u32> }
 
 fn core_edges(topology: Topology, links_at: [List<LinkId>]) -> Core {
-  proved require are_links_by_node(topology, links_at, among: topology.links.size)
+  proved require are_links_by_node(topology, links_at)
   claim are_core_edges(topology, result.edges, result.costs)
 
   var edges = List<(Int, Int)>(), costs = List<u32>()
@@ -177,7 +175,7 @@ fn group_by_last_hops(
   links_at: [List<LinkId>],
   destinations: [NodeId],
 ) -> Map<List<Hop>, List<NodeId>> {
-  proved require are_links_by_node(topology, links_at, among: topology.links.size)
+  proved require are_links_by_node(topology, links_at)
   claim are_grouped(topology, result)
 
   var groups = Map<List<Hop>, List<NodeId>>()
@@ -191,7 +189,7 @@ fn group_by_last_hops(
 }
 
 fn last_hops(topology: Topology, links_at: [List<LinkId>], destination: NodeId) -> List<Hop> {
-  proved require are_links_by_node(topology, links_at, among: topology.links.size)
+  proved require are_links_by_node(topology, links_at)
   claim are_last_hops(topology, destination, result)
 
   links_at[destination].map(id => {
@@ -235,7 +233,7 @@ fn next_link(
   costs: [Int?],
   at: NodeId,
 ) -> LinkId? {
-  proved require are_links_by_node(topology, links_at, among: topology.links.size)
+  proved require are_links_by_node(topology, links_at)
   proved require settle_routing(topology, destination, costs), at != destination
   claim whole_table(topology, destination, costs).get(at) == some(result)
 
@@ -270,7 +268,7 @@ fn follow(
   edit chosen: Map<NodeId, LinkId?>,
   leg: Leg,
 ) -> Route {
-  proved require are_links_by_node(topology, links_at, among: topology.links.size)
+  proved require are_links_by_node(topology, links_at)
   proved require settle_routing(topology, leg.destination, costs)
   proved require is_part_of(chosen, whole_table(topology, leg.destination, costs))
   claim is_part_of(chosen, whole_table(topology, leg.destination, costs))

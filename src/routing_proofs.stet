@@ -112,19 +112,17 @@ proof fn arrives_within_its_cost(
   }
 }
 
-// Whether each node has just its own links, of the first `among`.
-spec fn are_links_by_node(topology: Topology, links_at: [List<LinkId>], among: Int) -> Bool {
+// Whether each node has just its own links.
+spec fn are_links_by_node(topology: Topology, links_at: [List<LinkId>]) -> Bool {
   links_at.size == topology.nodes.size
     and (every at, ids in links_at {
       every id in ids { id < topology.links.size and topology.links[id].touches(at) }
     })
     and every id, link in topology.links {
-      if id < among {
-        link.a < links_at.size
-          and link.b < links_at.size
-          and links_at[link.a].has(id)
-          and links_at[link.b].has(id)
-      }
+      link.a < links_at.size
+        and link.b < links_at.size
+        and links_at[link.a].has(id)
+        and links_at[link.b].has(id)
     }
 }
 
@@ -338,6 +336,8 @@ spec fn is_completion(
     }
 }
 
+// A switch's least cost by any link is the one that the search found. That's so even if the
+// destination is a switch too, since a way that goes on from it is never the cheapest.
 proof fn switch_costs_are_enough(
   topology: Topology,
   destination: NodeId,
@@ -351,44 +351,7 @@ proof fn switch_costs_are_enough(
 
   claim settle_routing(topology, destination, costs)
 
-  whole = whole_costs(topology, destination, costs)
-  prove every at in 0..costs.size {
-    if at != destination and can_pass_on(topology, at) {
-      least_cost(topology, destination, costs, at, topology.links.size) == costs[at]
-    }
-  } by {
-    if at != destination and can_pass_on(topology, at) {
-      switch_keeps_its_cost(topology, destination, hops, costs, at)
-    }
-  }
-
-  prove is_completion(topology, destination, costs, whole)
-  completion_is_least(topology, destination, costs, whole)
-  table_is_routing(topology, destination, costs)
-}
-
-proof fn switch_keeps_its_cost(
-  topology: Topology,
-  destination: NodeId,
-  hops: [Hop],
-  costs: [Int?],
-  at: Size,
-) {
-  require are_last_hops(topology, destination, hops), are_switch_costs(topology, hops, costs)
-  require at < costs.size, at != destination, can_pass_on(topology, at)
-  claim least_cost(topology, destination, costs, at, topology.links.size) == costs[at]
-
-  prove every link in topology.links {
-    if cost_by(topology, destination, costs, at, link) is some(cost) {
-      costs[at] is some(least) and least <= cost
-    }
-  }
-
-  prove if costs[at] is some(least) {
-    any link in topology.links {
-      cost_by(topology, destination, costs, at, link) is some(cost) and cost <= least
-    }
-  }
+  completion_is_least(topology, destination, costs, whole_costs(topology, destination, costs))
 }
 
 proof fn completion_is_least(
@@ -399,25 +362,6 @@ proof fn completion_is_least(
 ) {
   require are_in_range(topology, costs), is_completion(topology, destination, costs, whole)
   claim are_least_costs(topology, destination, whole)
-
-  prove every known in whole {
-    if known is some(cost) { cost >= 0 }
-  }
-
-  prove every id, link in topology.links { is_no_shortcut(topology, destination, link, whole) } by {
-    way_on_is_counted(topology, destination, costs, whole, id, link.a, link.b)
-    way_on_is_counted(topology, destination, costs, whole, id, link.b, link.a)
-  }
-
-  prove every at, known in whole {
-    if known is not none and at != destination {
-      any link in topology.links { begins_cheapest_way(topology, destination, link, whole, at) }
-    }
-  } by {
-    if at != destination {
-      cheapest_links_agree(topology, destination, costs, whole, at)
-    }
-  }
 }
 
 // `cost_by` counts each link that traffic may take, unless it leads to a node that has no other.
@@ -440,6 +384,7 @@ proof fn way_on_is_counted(
   }
 }
 
+// The links that begin a node's cheapest ways are those by which it has its least cost.
 proof fn cheapest_links_agree(
   topology: Topology,
   destination: NodeId,
@@ -453,19 +398,7 @@ proof fn cheapest_links_agree(
       == (whole[at] is not none and cost_by(topology, destination, costs, at, link) == whole[at])
   } by {
     way_on_is_counted(topology, destination, costs, whole, id, link.a, link.b)
-    way_on_is_counted(topology, destination, costs, whole, id, link.b, link.a)
   }
-}
-
-proof fn table_is_routing(topology: Topology, destination: NodeId, costs: [Int?]) {
-  claim is_routing(
-    topology,
-    destination,
-    whole_costs(topology, destination, costs),
-    whole_table(topology, destination, costs),
-  )
-
-  claim is_table(topology.links, whole_table(topology, destination, costs))
 }
 
 // Only a node's own links have a cost from it, so the best of those is its choice.

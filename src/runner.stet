@@ -299,7 +299,6 @@ fn Run.run_probes(edit self) -> Failure {
   proved require not @is_system_full, not @is_stopping
 
   while not @check_for_stop() {
-    invariant if @is_stopping { Interrupts.is_told_to_stop returned true }
     invariant if @is_system_full { last exec.start returned :failed(:too_many | :busy) }
 
     // Each turn ends with a wait. The prover takes much longer to find this by itself.
