@@ -11,9 +11,6 @@ import sockets
 import tasks
 import unix
 
-// The prober's own file is the lookout if it's run with just this argument.
-pub const flag = "--lookout"
-
 const interval = 10ms
 const time_to_answer = 1s
 
@@ -54,6 +51,12 @@ pub fn Lookout.start() -> Lookout? {
   var process = Children<Int>.new(max_queued_bytes: 0)
   _ = process.add(0, started)
   Lookout { process }
+}
+
+// Whether this process is one that `Lookout.start` started. A user can't get here by a mistyped
+// option.
+pub fn is_this_process() -> Bool {
+  Env.args() is [only] and only == "--lookout" and Process.program_name() == :ok("/proc/self/exe")
 }
 
 // Ends the lookout, and returns the last that it saw of a suspension. If it has been killed or

@@ -166,7 +166,7 @@ fn run(options: Options) -> u8 {
 }
 
 fn main() -> u8 {
-  if Env.args() is [only] and only == lookout.flag { return lookout.keep_watch() }
+  if lookout.is_this_process() { return lookout.keep_watch() }
   options = cli.read<Options>("prober") catch e { return cli.report(e) }
   run(options) catch e { io.report(exit_cant_start, "prober: {e.message}") }
 }

@@ -86,6 +86,7 @@ test "bad input is refused before any probe runs" with scenarios {
     Exec.only_scripts = true
     expect run_command("{files} typo") == refusal("can't run typo: no such file or folder")
     expect run_command("{files} --timeout 0s probe").exit_code == 2
+    expect run_command("--lookout").exit_code == 2
     expect run_command("--topology x --pairs pairs.txt probe")
       == refusal(`"x": no such file or folder`)
     write_file("pairs.txt", "a b\na y")
