@@ -60,7 +60,8 @@
   they have to be killed, the probe has failed. If its timeout comes first, it has timed out.
 - While the prober is suspended, as by Ctrl-Z, its probes run on and no timeout is enforced. One that
   finishes meanwhile keeps its result, however long it took.
-- Pausing the prober or its group, by SIGSTOP too, never keeps it from carrying on once it's resumed.
+- If the lookout can't be started, or is killed, the run goes on without it and says nothing. At a
+  signal it gets a second to answer, and the probes are stopped after that.
 - A probe can't use the terminal, so one that asks for a password fails.
 - If a process outlives SIGKILL, the run waits for it until a minute after the kill, or for as long
   as other probes are running. Then the probes that need its links are reported as failed, and its
@@ -74,7 +75,8 @@
   But if it leaves a daemon behind, and a probe that was running then is killed, the daemon keeps
   that probe's links as a process that outlives SIGKILL does.
 - If the system has no room for another process, the probe starts after the next exit. That isn't
-  counted as waiting for links. It fails only if no other probe is running.
+  counted as waiting for links. It fails only if no other probe is running, and then a start that
+  was refused as busy, or ran out of time, is first tried once more.
 - After a signal, the probes that hadn't ended are reported as failed, with "interrupted", however
   they then exit, and even if they were being stopped for a timeout. So is one whose ending the
   prober hadn't seen yet, unless the lookout had seen it during a suspension. The program ends by

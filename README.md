@@ -19,8 +19,12 @@ WAITED/S is the seconds from the start of the run until the probe's links were a
 
 It exits with 0 if every pair was measured, 1 if not, 2 if it couldn't begin, and 3 if the report
 couldn't be written or saving results failed. Ctrl-C, SIGTERM or SIGHUP stops the probes, and still
-prints the report. While it's reading the files or working out the paths, they end it at once, with
-no report.
+prints the report. Each probe that was still running is failed, with `interrupted`, however it then
+exits. While it's reading the files or working out the paths, they end it at once, with no report.
+
+You can pause it by Ctrl-Z, or by SIGSTOP to the prober or its process group. Its probes run on, and
+those that finish keep their figures. A signal that's sent meanwhile counts from when it resumes. To
+see what happens during a pause, it keeps one more process, `/proc/self/exe --lookout`.
 
 SIGKILL loses the report, but the probes and their helpers die with the prober at once, so it's safe
 to start again straight away. Kill only the prober or its process group: each probe has a watcher
@@ -45,6 +49,11 @@ begins a comment. Probes start in this order, but one that's blocked doesn't hol
 `PROGRAM [ARGUMENT...] SOURCE DESTINATION`, and has to exit with 0 and print the Mbit/s as its last
 line. After `--timeout` (60s by default) it gets SIGTERM, and after `--grace` (2s) more, it and all
 that it started are killed.
+
+**A probe that's cut short mustn't exit with 0.** The prober can't tell if something else stopped it,
+so it would take the figure so far for a measurement. That includes a probe that's signaled before
+the prober is, or while the prober is suspended. **Its helpers' output counts as its own,** so one
+that prints a number last gives the figure.
 
 ## Probing by way of a node
 To test links that the usual way leaves out, such as those to a second spine, name a node for the
@@ -75,13 +84,17 @@ goes. A probe that ignores NODE would measure other links, perhaps while another
 With `--results FILE`, the same command, run again, finishes the job. FILE is created if it's missing,
 and gets a line of JSON as each probe ends, whether it was measured, failed or timed out:
 
-    {"source":"a","destination":"b","result":"measured","mbits":941.2,"waited":1.5,"path":["a-up","b-up"],"detail":"","ended":"2027-01-07T09:30:00Z"}
+    {"source":"a","destination":"b","result":"measured","mbits":941.2,"waited":1.5,"path":["a-up","b-up"],"nodes":["a","s1","b"],"detail":"","ended":"2027-01-07T09:30:00Z"}
 
 A pair isn't probed again if FILE has a `measured` line with its source, its destination and the path
-that the topology now gives it. Its row has the saved figure and waiting time, and says `from an
-earlier run`. The other pairs are probed as usual, including those that failed. A pair that's listed
-n times takes its last n such lines. Listings with the same source, destination and path count as one
-pair, with or without `via`, which isn't saved.
+that the topology now gives it, by both its links and its `nodes`. Its row has the saved figure and
+waiting time, and says `from an earlier run`. The other pairs are probed as usual, including those
+that failed. A pair that's listed n times takes its last n such lines. Listings with the same source,
+destination and path count as one pair, with or without `via`, which isn't saved.
+
+**A line without `nodes`,** as earlier versions wrote, is compared only by its links' names. If you
+move a link and keep its name, a pair can get such a line's figure from the old cabling, even one that
+missed its `via` node. Those versions refuse a file that has `nodes`.
 
 **A new survey needs a new file.** Neither the probe program nor a line's age is compared, so last
 year's figures would be reported as readily as today's.
@@ -103,6 +116,33 @@ Two probes can still meet on a link that the prober didn't reserve, and both be 
 - **The way back.** It reserves only the way from source to destination, in both directions. If a tie
   or a static route sends the acknowledgements back over other links, another probe may be on those.
   So it may be if a probe steers its traffic by way of a node, but not the acknowledgements.
+
+A finished probe's figure can be lost, since that's better than giving a wrong one:
+- **Just before a signal.** If the prober hasn't yet seen a probe end when a signal comes, it can't
+  tell which was first, so the probe is interrupted. If a thousand end together, seeing them all
+  takes some 50 ms.
+- **At the very end of a pause.** The lookout looks every 10 ms, or less often with thousands of
+  probes. A probe that ends after its last look is treated the same way if a signal is waiting.
+- **A pause of 30s or more** that begins in the millisecond in which a probe is being started. The
+  runtime then gives that start up, so the probe is run again, or interrupted if a signal is
+  waiting.
+- **Without the lookout,** as when something has killed it or /proc hides the watchers, a signal loses
+  every probe that finished during the pause. If it's gone, SIGSTOP to the group can also hang the
+  prober, though Ctrl-Z and SIGSTOP to the prober alone can't.
+
+Working out the paths takes one search of the switches for each set of destinations that are cabled
+alike, to the same nodes at the same costs. With 50,000 servers, 40 to a leaf, the first probe starts
+after about 1.5s, and static routes, `via` or a second link from each server make little difference.
+These networks are still slow, at each restart too:
+
+| Network, with a pair for each server or node | First probe after |
+|-|-|
+| Tens of thousands of destinations, no two cabled alike, such as 50,000 servers whose costs all differ within a leaf | 23s |
+| Destinations that all forward, such as a grid of 10,000 nodes | 8s |
+| One switch with 50,000 links | 10s |
+| Far more servers, such as 200,000 | 28s |
+
+Each of those grows with about the square of the network's size.
 
 ## How sure you can be
 ### Proved, for every input
@@ -130,33 +170,36 @@ if it exited with 0 and left nothing to kill. Once a probe has a result, the res
 change it. Unless the run is interrupted, every probe gets its turn, except one whose link is held by
 a probe that wouldn't exit. No other is reported as held up that way.
 
+**Stopping.** A probe gives a figure only if the prober, having seen it end, asked for a signal and
+found none, or if the lookout's answer shows that it had ended during a suspension. Once the prober
+has found a signal, any other probe that ends is interrupted.
+
 **Saving.** When the prober learns that a probe has ended, it hands the result over for saving, once,
-before it frees the links. The line that's made from a result names its pair and path, says "measured"
-only if the probe was, and reads back with exactly its figure. The prober never asks to cut anything
-from the file but a last line that has no line end.
+before it frees the links. The line that's made from a result names its pair, its path and that path's
+nodes, says "measured" only if the probe was, and reads back with exactly its figure. The prober never
+asks to cut anything from the file but a last line that has no line end.
 
 **Carrying on.** A saved figure is given only to a pair with the same source, destination and path,
-and to one listing at most. That pair keeps the figure exactly, gets no probe and holds no link. No
-other pair is marked as from an earlier run.
+and to one listing at most. If it was saved with its nodes, the pair's path passes just those, in that
+order. That pair keeps the figure exactly, gets no probe and holds no link. No other pair is marked as
+from an earlier run.
 
 ### Where the proofs stop
 - They start from the topology, the pairs and the saved lines as they were read, and end at the
   table's cells and each new line's text. That the results are handed to the report and to the file
   unchanged is only tested.
 - They take Stet's libraries and the system at their word on whether a process started, when it has
-  exited, how it ended, and which processes are left over.
-- They don't say that a probe that finished properly is always reported as measured. If a signal stops
-  the run, some that had already finished can be reported and saved as interrupted
-  ([REVIEWS.md](REVIEWS.md)).
+  exited, how it ended, which processes are left over, and whether a signal has come.
+- They don't say that a probe that finished properly is always reported as measured, or that the
+  lookout's answer is right.
 - A path is the one that the prober reserves. Nothing checks that a probe's traffic takes it, or that
   the traffic stops when the probe's own processes do, as it may not if a remote server sends it.
-- A saved path is compared only by its links' names. If you move a link and keep its name, a pair can
-  get a figure that was measured on the old cabling, even one that missed its `via` node.
 - They don't say that the program finishes, or that it never panics.
 
 ### Checked at run time
 - Only a probe that was started can end, and only once.
 - The cost of each cheapest way is in range, which the proof about paths relies on.
+- A path's links join up, as its nodes are listed for saving.
 
 ### Only tested
 - That the processes do what the prober believes: each gets its own pair and any `via` node, is stopped
@@ -165,6 +208,11 @@ other pair is marked as from an earlier run.
   of real probes check it too, including some with helpers and one that outlives SIGKILL.
 - That the probes and their helpers die when the prober gets SIGKILL. Real ones check it, with helpers
   that ignore SIGTERM and have left their process group.
+- That a signal interrupts just the probes that were still running, and that those which finished
+  during a suspension keep their figures. Simulated runs draw the suspensions and signals. Real ones
+  stop the whole job over a hundred times, running and suspended.
+- That the prober carries on after a pause. Real runs are paused thousands of times as probes start.
+- How soon the first probe starts, on seven surveys of 50,000 servers.
 - That each probe keeps its own list of older processes. Also how soon a leftover process's exit is
   noticed, and how long it's waited for.
 - That attending to the running probes doesn't hold up the next start.

@@ -1,4 +1,5 @@
 # Reviews
+Bugs 1 to 4 and point 1 have since been mended. Points 2 to 19 stand, as the owner decided.
 
 ## 2027-01-07, at c9f2e0f
 Two bugs were found, both in the built program.
