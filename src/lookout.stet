@@ -1,8 +1,8 @@
 // A second process, which watches the prober and goes on running while that's suspended.
 //
 // A prober that resumes to find a signal waiting can't tell for itself which probes had ended by
-// then, since others may have been signaled, and have exited, before it gets to look. Nor
-// can it get itself out of a start that a pause has left stuck.
+// then, since others may have been signaled, and have exited, before it gets to look. Nor can it
+// get itself out of a start that a pause has left stuck.
 import children { Children }
 import exec
 import io
@@ -122,6 +122,8 @@ fn free_stuck_start(prober: Int, edit held_with: List<Int>) {
 
 data Status { name: List<u8>, state: u8 }
 
+type Unreadable {}
+
 const stopped: u8 = 'T'
 const held: u8 = 'D'
 
@@ -130,12 +132,12 @@ fn is_stopped(pid: Int) -> Bool { status_of(pid).state == stopped }
 // The file begins as in "123 (name) S", and the name may have any character.
 fn status_of(pid: Int) -> Status {
   contents = io.read("/proc/{pid}/stat")
-  (some(start), some(end)) =
-    (contents.find('('), contents.find_last(')')) else panic("the system names a process")
-  Status { name: contents[start + 1..end], state: contents[end + 2] }
+  (some(start), some(end)) = (contents.find('('), contents.find_last(')')) else fail Unreadable {}
+  name = contents.slice(start + 1, end) else fail Unreadable {}
+  Status { name, state: contents.get(end + 2) else fail Unreadable {} }
 }
 
 fn children_of(pid: Int) -> List<Int> {
   listed = io.read_text("/proc/{pid}/task/{pid}/children")
-  listed.words().map(word => word.to_int() else panic("the system lists process IDs"))
+  listed.words().map(word => word.to_int() else fail Unreadable {})
 }

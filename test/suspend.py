@@ -43,9 +43,10 @@ def expect_figures_kept(count, started, pause, signals, timeout=60):
         prober.send_signal(pause)
         wait_until(lambda: state_of(prober.pid) == "T")
         go.touch()
-        time.sleep(1 if timeout == 60 else timeout)
+        time.sleep(0.3 if timeout == 60 else timeout)
         finished = {source: pid for source, pid in watchers().items() if not source.endswith("7")}
         wait_until(lambda: all(state_of(pid) == "Z" for pid in finished.values()))
+        time.sleep(1)  # One that ends in the last instant of a suspension may be interrupted.
         for kind in signals: prober.send_signal(kind)
         report = prober.communicate(timeout=30)[0]
     finally:
