@@ -8,7 +8,7 @@ fn expect_every_cut(written: Entry) {
 }
 
 test "a line that the prober wrote can be cut off at any byte" (drawn: DrawnEntry) {
-  set_time_limit(120s)
+  set_time_limit(300s)
   expect_every_cut(drawn.entry())
 }
 

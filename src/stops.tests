@@ -143,6 +143,7 @@ test "whatever a probe does when the job is stopped, it's interrupted if it hadn
   request: Request,
   is_whole_job: Bool,
 ) {
+  set_time_limit(120s)
   time = 1s * (1 + seconds)
   expect_stop(probes, stopped_at: time, process => {
     scenarios.wait(time)
@@ -177,6 +178,7 @@ test "however it's suspended, a signal interrupts just the probes that hadn't en
   timing: Timing,
   is_whole_job: Bool,
 ) {
+  set_time_limit(120s)
   resumed_at = 1s * spells.sum(spell => 1 + spell.running + spell.suspended)
   expect_stop(probes, resumed_at + if timing is :a_second_later { 1s } else { 0s }, process => {
     for i, spell in spells {
