@@ -1,4 +1,5 @@
-// Builds small networks, and lines of the results file, for the tests.
+// What the tests share: small networks, scripted probes, a report's rows and saved lines.
+import exec { Script }
 import json
 import time
 import ./entry { Entry, Figure, Verdict }
@@ -48,6 +49,48 @@ pub fn network(
 ) -> Topology {
   topology.parse(network_json(nodes, links, routes, servers))
 }
+
+// The nodes a to e are in a line, and z has no link.
+pub fn line_json() -> Text {
+  network_json("abcdez", [("ab", 1), ("bc", 1), ("cd", 1), ("de", 1)])
+}
+
+// A probe that takes this long, and then prints its figure.
+pub fn measures(time: Duration) -> Script { Script { steps: [:sleep(time), :stdout("940.5\n")] } }
+
+// What's said of one pair, cell by cell.
+pub data Row {
+  source: Text,
+  destination: Text,
+  result: Text,
+  mbits: Text,
+  waited: Text,
+  path: Text,
+  detail: Text,
+}
+
+// The cells, with single spaces between them.
+pub fn Row.line(self) -> Text {
+  copy "{@source} {@destination} {@result} {@mbits} {@waited} {@path} {@detail}".trim()
+}
+
+// The rows below a report's headings.
+pub fn rows_in(report: Str) -> List<Row> {
+  report.lines()[1..].map(line => {
+    cells = line.words().list()
+    Row {
+      source: cells[0],
+      destination: cells[1],
+      result: cells[2],
+      mbits: cells[3],
+      waited: cells[4],
+      path: cells[5],
+      detail: cells[6..].join(" "),
+    }
+  })
+}
+
+pub fn lines_in(report: Str) -> List<Text> { rows_in(report).map(row => row.line()) }
 
 // The parts of an entry, in types that a test can draw.
 pub data DrawnEntry {

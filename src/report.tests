@@ -1,4 +1,4 @@
-import ./helpers { network }
+import ./helpers { lines_in, network }
 
 test "a long path, a long wait and a long list are printed in full" {
   letters = "abcdefghijklmnopqrstuvwxyz"
@@ -8,6 +8,5 @@ test "a long path, a long wait and a long list are printed in full" {
   findings = List.filled(2000, Finding { outcome: :measured(123456.789), waited: 50h + 1ms })
 
   text = format(line, pairs, routing.find_routes(line, pairs), findings)
-  expect text.lines()[1..].map(each => each.words().list().join(" "))
-    == List.filled(2000, "a z measured 123456.789 180000.001 {names.join(",")}")
+  expect lines_in(text) == List.filled(2000, "a z measured 123456.789 180000.001 {names.join(",")}")
 }

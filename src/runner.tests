@@ -2,7 +2,7 @@ import exec { FakeExec, FakeStreams, Script, Scripts }
 import sim
 import sockets { FakeSignals }
 import unix { FakeProcess }
-import ./helpers { network }
+import ./helpers { line_json, measures }
 import ./pairs
 
 shared type Unheard {}
@@ -14,9 +14,8 @@ Unheard is Endings {
 with Exec, Scripts = FakeExec.new(), Net = FakeStreams.new(), Endings = Unheard {}
 with Signals = FakeSignals.new(), Process = FakeProcess.new()
 
-// The nodes a to e are in a line, and z has no link.
 fn probe_line(list: Str, timeout: Duration = 10s) -> List<Finding> {
-  line = network("abcdez", [("ab", 1), ("bc", 1), ("cd", 1), ("de", 1)])
+  line = topology.parse(line_json())
   wanted = pairs.parse(list, line)
   program = ProbeProgram { command: "probe", timeout, grace: 2s }
   known = List<Finding?>.filled(wanted.size, none)
@@ -30,9 +29,7 @@ fn probe_line(list: Str, timeout: Duration = 10s) -> List<Finding> {
 // std/children acts in the millisecond after a deadline.
 const timeout_noticed = 10s + 1ms
 
-fn measures(time: Duration) -> Script { Script { steps: [:sleep(time), :stdout("940\n")] } }
-
-fn measured_after(waited: Duration) -> Finding { Finding { outcome: :measured(940.0), waited } }
+fn measured_after(waited: Duration) -> Finding { Finding { outcome: :measured(940.5), waited } }
 
 test "probes that share a link take turns, and the others run at once" {
   sim.set_max_delay(0ms)
@@ -142,7 +139,7 @@ test "the minute of waiting counts from the latest kill" {
 
   // "a b" is killed at 10s, and "c e" at 18s.
   findings = probe_with_survivors("a b\nc d\nc e\nc d", [(9s, [77]), (17s, [77, 88]), (75s, [])])
-  expect findings[3] == Finding { outcome: :measured(940.0), waited: 75s + 1ms }
+  expect findings[3] == Finding { outcome: :measured(940.5), waited: 75s + 1ms }
 }
 
 test "a survivor isn't blamed on a probe that started after it was found" {

@@ -1,19 +1,72 @@
-// Signals the real main while its probes run. Each would give a wrong figure if it were cut short.
+// Signals and suspends the prober while its probes run.
+import exec { Script }
 import io
-import sim
 import sockets
 import tasks
 import unix
 import server/scenarios { HostProcess, read_file, start_command, write_file }
-import ./entry
-import ./helpers { network_json }
-import ./main as prober
+import ../entry
+import ../helpers { lines_in, measures, network_json, rows_in }
+import ../main as prober
+import ./harness { inputs, with_line, with_survey }
 
 with scenarios
 
-const command = "--topology net.json --pairs pairs.txt --results results --timeout 10s probe"
+test "a signal stops the probes, and every pair is still reported" {
+  with_line("c d\na c\nb a\na z", () => {
+    Exec.register("probe", Script { ..measures(1h), ignores_signals: true })
+    Exec.register("probe", measures(1s), ["c", "d"])
+    process = start_command("{inputs} probe")
+    scenarios.wait(5s)
+    signal: unix.SignalKind = each(:int, :term, :hup)
+    process.signal(signal)
+    expect process.wait_for_exit(3s) == Int(signal.exit_code())
+    expect process.stdout() == """
+      SOURCE  DESTINATION  RESULT       MBIT/S  WAITED/S  PATH   DETAIL
+      c       d            measured      940.5     0.000  cd
+      a       c            failed            -     0.000  ab,bc  interrupted
+      b       a            failed            -     7.001  ab     interrupted
+      a       z            unreachable       -     0.000  -      no route at a
 
-// What a probe does at SIGTERM.
+      """
+    expect Exec.calls.size == 2
+  })
+}
+
+test "a signal interrupts even a probe that's in the grace period after its timeout" {
+  with_line("a b", wakeups: :a_little_late, () => {
+    Exec.register("probe", Script { ..measures(1h), ignores_signals: true })
+    process = start_command("{inputs} --timeout 10s probe")
+    scenarios.wait(11s)
+    process.signal(:term)
+    expect process.wait_for_exit(3s) == 143
+    expect lines_in(process.stdout()) == ["a b failed - 0.000 ab interrupted"]
+  })
+}
+
+test "a process that outlives SIGKILL is reported, and doesn't hold up a signal" {
+  with_line("a c\nb a", () => {
+    Exec.register("probe", measures(1h))
+    process = start_command("{inputs} --timeout 10s probe")
+    scenarios.wait(5s)
+    Exec.orphans = [exec.Orphan { pid: 7777, is_running: true }]
+    scenarios.wait(15s)
+    is_interrupted = each(false, true)
+    if is_interrupted { process.signal(:term) }
+    expect process.wait_for_exit(if is_interrupted { 2s } else { 1m })
+      == if is_interrupted { 143 } else { 1 }
+    expect lines_in(process.stdout()) == [
+      "a c timed-out - 0.000 ab,bc its process may still be running",
+      if is_interrupted {
+        "b a failed - 20.000 ab interrupted"
+      } else {
+        "b a failed - 70.001 ab not run: a probe that wouldn't exit held one of its links"
+      },
+    ]
+  })
+}
+
+// What a probe does at SIGTERM. Each would give a wrong figure if it were cut short.
 type Reaction = prints_figure_so_far | exits_with_error | dies | carries_on
 
 // The test's moves are all on whole seconds, so each probe ends well before or after any of them.
@@ -91,26 +144,24 @@ fn expect_stop(probes: [Probe], stopped_at: Duration, moves: fn(HostProcess)) {
     "{nodes[i..i + 1]} {result}"
   })
 
-  scenarios.run(
-    prober.main,
-    autostart: false,
-    files: [("net.json", network), ("pairs.txt", list), ("/proc/self/stat", "")],
-    other_programs: name => if name == "probe" { play_probe(probes) } else { play_lookout(probes) },
+  with_survey(
+    network,
+    list,
+    name => if name == "probe" { play_probe(probes) } else { play_lookout(probes) },
     () => {
-      sim.set_max_delay(0ms)
-      process = start_command(command)
+      write_file("/proc/self/stat", "")
+      process = start_command("{inputs} --results results --timeout 10s probe")
       moves(process)
       expect process.wait_for_exit(3s) is not none
-      expect process.stdout().lines()[1..].map(row => result_in_row(row)) == expected
+      expect rows_in(process.stdout()).map(row => result_in(row)) == expected
       saved = read_file("results") else panic("there's no results file")
       expect saved.lines().map(line => result_in_line(line)).sorted() == expected
     },
   )
 }
 
-fn result_in_row(row: Str) -> Text {
-  cells = row.words().list()
-  ([cells[0], cells[2], cells[3]] + cells[6..]).join(" ")
+fn result_in(row: helpers.Row) -> Text {
+  copy "{row.source} {row.result} {row.mbits} {row.detail}".trim()
 }
 
 fn result_in_line(line: Str) -> Text {
