@@ -1,16 +1,15 @@
-// The ticket's cases for `via`, which run the real main.
+// Pairs that go by way of a node.
 import io
 import json
-import sim
 import tasks
 import server/scenarios { CommandResult, read_file, run_command, write_file }
-import ./helpers { network_json }
-import ./main as prober
+import ../helpers { network_json }
+import ./harness { inputs, refusal, with_survey }
 
 with scenarios
 
-const command = "--topology net.json --pairs pairs.txt probe"
-const saving_command = "--topology net.json --pairs pairs.txt --results results.jsonl probe"
+const command = "{inputs} probe"
+const saving_command = "{inputs} --results results.jsonl probe"
 
 // Two switches that three spines join. No link leads to s4 or to lab.
 const fabric = """
@@ -39,23 +38,14 @@ fn play_probe(figures: [(Text, Text)]) -> u8 {
   0
 }
 
-fn with_survey(topology: Str, list: Str, figures: [(Text, Text)], scene: fn()) {
-  scenarios.run(
-    prober.main,
-    autostart: false,
-    files: [("net.json", topology), ("pairs.txt", list)],
-    other_programs: _ => play_probe(figures),
-    () => {
-      sim.set_max_delay(0ms)
-      scene()
-    },
-  )
+fn with_figures(topology: Str, list: Str, figures: [(Text, Text)], scene: fn()) {
+  with_survey(topology, list, _ => play_probe(figures), scene)
 }
 
 test "probes by way of different spines run at once" {
   list = "a1 b1\na2 b2 via s2\nb3\ta3   via\ts3  # the spare spine\n"
   figures: List<(Text, Text)> = [("a1 b1", "941.2"), ("a2 b2 s2", "938"), ("b3 a3 s3", "94.5")]
-  with_survey("\{{fabric}}", list, figures, () => {
+  with_figures("\{{fabric}}", list, figures, () => {
     expect run_command(command) == CommandResult {
       stdout: """
         SOURCE  DESTINATION  RESULT    MBIT/S  WAITED/S  PATH               DETAIL
@@ -84,7 +74,7 @@ test "costs, ties and static routes apply to each leg" {
 
   routes: List<(Text, Text, Text)> = [("a", "b", "ab"), ("a", "m", "ay"), ("y", "m", "ym")]
   topology = network_json("abxympq", links, routes, servers: "ab")
-  with_survey(topology, "a b via m\na b\n", [("a b m", "100"), ("a b", "1000")], () => {
+  with_figures(topology, "a b via m\na b\n", [("a b m", "100"), ("a b", "1000")], () => {
     expect run_command(command) == CommandResult {
       stdout: """
         SOURCE  DESTINATION  RESULT    MBIT/S  WAITED/S  PATH         DETAIL
@@ -114,7 +104,7 @@ test "the node may be an end, on the usual way, or named via" {
     ("a a a", "5"),
   ]
 
-  with_survey(topology, list, figures, () => {
+  with_figures(topology, list, figures, () => {
     expect run_command(command) == CommandResult {
       stdout: """
         SOURCE  DESTINATION  RESULT    MBIT/S  WAITED/S  PATH   DETAIL
@@ -142,7 +132,7 @@ test "a pair that can't go by way of its node is unreachable, and says why" {
     a1 a2 via s2
     a1 b1 via b2
     """
-  with_survey("\{{fabric}, {circle}}", list, [], () => {
+  with_figures("\{{fabric}, {circle}}", list, [], () => {
     expect run_command(command) == CommandResult {
       exit_code: 1,
       stdout: """
@@ -174,7 +164,7 @@ fn line(servers: Int, spine: Int, mbits: Int, waited: F64) -> Text {
 test "a saved figure goes by its path, with or without via" {
   list = "a1 b1\na1 b1 via s2\na2 b2 via s1\na2 b2\na3 b3 via s3\n"
   figures: List<(Text, Text)> = [("a1 b1", "901"), ("a3 b3 s3", "703"), ("a3 b3 s2", "702")]
-  with_survey("\{{fabric}}", list, figures, () => {
+  with_figures("\{{fabric}}", list, figures, () => {
     lines = [
       line(servers: 1, spine: 2, mbits: 902, waited: 1.5),
       line(servers: 2, spine: 1, mbits: 801, waited: 0.0),
@@ -217,9 +207,8 @@ test "an unknown node, or a second via, is refused by its line's number" {
     ("# spines\na1 b1 via s2\na2 b2 via s1 via s3\n", "line 3: expected just one node after via"),
   )
 
-  with_survey("\{{fabric}}", list, [], () => {
-    expect run_command(command)
-      == CommandResult { exit_code: 2, stderr: "prober: pairs.txt: {message}\n" }
+  with_figures("\{{fabric}}", list, [], () => {
+    expect run_command(command) == refusal("pairs.txt: {message}")
     expect Exec.spawn never called
   })
 }

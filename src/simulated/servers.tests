@@ -1,8 +1,10 @@
-// Runs the real main on networks with a server that has several links.
-import sim
+// Paths on networks with a server that has several links.
 import tasks
 import server/scenarios { CommandResult, run_command }
-import ./main as prober
+import ../helpers { lines_in }
+import ./harness { inputs, with_survey }
+
+with scenarios
 
 // `nas` is cabled to two leaves, and the way through it ties with the one through the spine.
 const fabric = """
@@ -30,23 +32,18 @@ fn play_probe() -> u8 {
 
 // Probes the pairs in `list`, on the topology that has these fields.
 fn probe(fields: [Str], list: Str) -> CommandResult {
-  json = "\{{fields.join(", ")}}"
   var result = CommandResult {}
-  scenarios.run(
-    prober.main,
-    autostart: false,
-    files: [("net.json", json), ("pairs.txt", list)],
-    other_programs: _ => play_probe(),
-    () => {
-      sim.set_max_delay(0ms)
-      result = run_command("--topology net.json --pairs pairs.txt probe")
-    },
+  with_survey(
+    "\{{fields.join(", ")}}",
+    list,
+    _ => play_probe(),
+    () => { result = run_command("{inputs} probe") },
   )
 
   result
 }
 
-test "a probe goes around a server, and one that shares its real path waits" with scenarios {
+test "a probe goes around a server, and one that shares its real path waits" {
   expect probe([fabric, fabric_servers], "a c\nb d") == CommandResult {
     stdout: """
       SOURCE  DESTINATION  RESULT    MBIT/S  WAITED/S  PATH             DETAIL
@@ -57,7 +54,7 @@ test "a probe goes around a server, and one that shares its real path waits" wit
   }
 }
 
-test "with no list of servers, or an empty one, every node forwards" with scenarios {
+test "with no list of servers, or an empty one, every node forwards" {
   fields: List<Str> = if each(false, true) { [fabric, `"servers": []`] } else { [fabric] }
   expect probe(fields, "a c\nb d") == CommandResult {
     stdout: """
@@ -69,22 +66,17 @@ test "with no list of servers, or an empty one, every node forwards" with scenar
   }
 }
 
-// The report's lines after its headings, with single spaces.
-fn rows(result: CommandResult) -> List<Text> {
-  result.stdout.lines()[1..].map(line => line.words().list().join(" "))
-}
-
-test "a server with several links still sends and receives" with scenarios {
+test "a server with several links still sends and receives" {
   result = probe([fabric, fabric_servers], "a c\nnas b\nnas nas")
   expect result.exit_code == 0
-  expect rows(result) == [
+  expect lines_in(result.stdout) == [
     "a c measured 940 0.000 a-up,s1,s2,c-up",
     "nas b measured 940 0.000 nas1,b-up",
     "nas nas measured 940 0.000 -",
   ]
 }
 
-test "nodes that only a server joins have no route to each other" with scenarios {
+test "nodes that only a server joins have no route to each other" {
   halves = """
     "nodes": ["a", "c", "nas", "west", "east"],
     "servers": ["nas"],
@@ -97,7 +89,7 @@ test "nodes that only a server joins have no route to each other" with scenarios
     """
   result = probe([halves], "a c\na nas\nnas c\neast west")
   expect result.exit_code == 1
-  expect rows(result) == [
+  expect lines_in(result.stdout) == [
     "a c unreachable - 0.000 - no route at a",
     "a nas measured 940 0.000 a-up,nas1",
     "nas c measured 940 0.000 nas2,c-up",
@@ -105,7 +97,7 @@ test "nodes that only a server joins have no route to each other" with scenarios
   ]
 }
 
-test "a cable between servers carries only their own traffic, however cheap it is" with scenarios {
+test "a cable between servers carries only their own traffic, however cheap it is" {
   chain = """
     "nodes": ["a", "b", "c", "nas", "west", "east"],
     "servers": ["a", "b", "c", "nas"],
@@ -121,7 +113,7 @@ test "a cable between servers carries only their own traffic, however cheap it i
     """
   result = probe([chain], "a c\nb c\nb a\nb nas")
   expect result.exit_code == 1
-  expect rows(result) == [
+  expect lines_in(result.stdout) == [
     "a c measured 940 0.000 a-up,trunk,c-up",
     "b c measured 940 0.000 bc",
     "b a measured 940 0.000 ab",
@@ -129,7 +121,7 @@ test "a cable between servers carries only their own traffic, however cheap it i
   ]
 }
 
-test "a static route at a server steers only its own traffic" with scenarios {
+test "a static route at a server steers only its own traffic" {
   routes = """
     "routes": [
       \{"at": "leaf1", "to": "d", "via": "nas1"},
@@ -138,11 +130,11 @@ test "a static route at a server steers only its own traffic" with scenarios {
     """
   result = probe([fabric, fabric_servers, routes], "a d\nnas d")
   expect result.exit_code == 1
-  expect rows(result)
+  expect lines_in(result.stdout)
     == ["a d unreachable - 0.000 - no route at nas", "nas d measured 940 0.000 nas2,s2,s3,d-up"]
 }
 
-test "a static route into a server is a loop only for that server's own traffic" with scenarios {
+test "a static route into a server is a loop only for that server's own traffic" {
   routes = """
     "routes": [
       \{"at": "leaf1", "to": "c", "via": "a-up"},
@@ -152,7 +144,7 @@ test "a static route into a server is a loop only for that server's own traffic"
     """
   result = probe([fabric, fabric_servers, routes], "a c\nb c\nc nas")
   expect result.exit_code == 1
-  expect rows(result) == [
+  expect lines_in(result.stdout) == [
     "a c unreachable - 0.000 - the routes loop back to a",
     "b c unreachable - 0.000 - no route at a",
     "c nas measured 940 0.000 c-up,s2,s1,nas1",

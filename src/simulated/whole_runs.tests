@@ -1,12 +1,12 @@
 // Runs the real main on drawn networks, and checks each line of the report against what the
 // simulated processes did. The probes note their own starts, so nothing here asks the schedule.
 import exec
-import sim
 import sockets
 import tasks
 import server/scenarios { CommandResult, HostProcess, run_command }
-import ./main as prober
-import ./model { Cable, Journey, Node, Wiring, letter }
+import ../helpers { lines_in }
+import ../model { Cable, Journey, Node, Wiring, letter }
+import ./harness { inputs, with_survey }
 
 // `ends` is when the probe's own process exits or is killed. The simulated machine never kills a
 // helper, so one stands for a survivor of SIGKILL.
@@ -54,7 +54,7 @@ Starts is Diary {
   }
 }
 
-with Diary = Starts {}
+with scenarios, Diary = Starts {}
 
 fn sleep_through_sigterm(time: Duration) {
   _ = sockets.ignore_signals([:term], () => tasks.sleep(time))
@@ -177,21 +177,16 @@ fn expect_run(wiring: Wiring, servers: [Node], requests: [Request]) {
     if journey is :crosses(links) { links_of[requests[i].arguments()] = links }
   }
 
-  json = network.json()
   list = requests.map(request => request.line()).join("\n")
   var result = CommandResult {}
-  scenarios.run(
-    prober.main,
-    autostart: false,
-    files: [("net.json", json), ("pairs.txt", list)],
-    other_programs: program => play(program, requests),
+  with_survey(
+    network.json(),
+    list,
+    program => play(program, requests),
     () => {
-      sim.set_max_delay(0ms)
       result = always(
         () => not is_a_link_shared(links_of, Exec.spawn.calls.size),
-        () => {
-          run_command("--topology net.json --pairs pairs.txt --timeout 10s --grace 2s probe")
-        },
+        () => { run_command("{inputs} --timeout 10s --grace 2s probe") },
       )
     },
   )
@@ -199,7 +194,7 @@ fn expect_run(wiring: Wiring, servers: [Node], requests: [Request]) {
   began = Diary.times.values().min() else Clock.monotonic()
   starts = List.filled_by(requests.size, i => Diary.times.get(i).map(time => time - began))
   lines = List.filled_by(requests.size, i => expected_line(i, requests[i], journeys[i], starts[i]))
-  expect result.stdout.lines()[1..].map(line => line.words().list().join(" ")) == lines
+  expect lines_in(result.stdout) == lines
   expect result.exit_code == if lines.all(line => line.contains("measured")) { 0 } else { 1 }
 
   var visits = List<Visit>()
@@ -225,7 +220,7 @@ test "on any network, each line says what its own probe did, and no link is shar
   extra: Wiring,
   servers: FewServers,
   requests: Requests,
-) with scenarios {
+) {
   // Many drawn detours are unreachable, so each list is also tried without them, which is busier.
   has_detours = each(false, true)
   listed = requests.map(request => Request {
@@ -236,7 +231,7 @@ test "on any network, each line says what its own probe did, and no link is shar
   expect_run(ring() + extra, servers, listed)
 }
 
-test "the same goes for probes that are steered both ways around the ring" with scenarios {
+test "the same goes for probes that are steered both ways around the ring" {
   requests = List.filled_by(36, i => Request {
     from: i / 6,
     to: (i / 6 + 3) % 6,
@@ -247,7 +242,7 @@ test "the same goes for probes that are steered both ways around the ring" with 
   expect_run(ring(), servers: [], requests)
 }
 
-test "the same goes for a long list with each kind of probe" with scenarios {
+test "the same goes for a long list with each kind of probe" {
   // Traffic for d circles between b and c, and nothing leads to g.
   circle: Wiring = [(Cable { a: 1, b: 2, cost: 3 }, 3), (Cable { a: 2, b: 1, cost: 3 }, 3)]
   requests = List.filled_by(49, i => Request {
