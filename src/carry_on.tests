@@ -56,7 +56,7 @@ fn Listing.suitable_line(self) -> Line? {
   Line { from: @from, to: @to, way: try way_now(@from, @to, @via), result: :measured }
 }
 
-// The ticket's rule, one listing at a time.
+// The rule in README.md and NOTES.md, one listing at a time.
 fn line_for(listings: [Listing], number: Int, lines: [Line]) -> Int? {
   suitable = try listings[number].suitable_line()
   such_lines = List.filled_by(lines.size, i => i).filter(i => lines[i].suits(suitable))

@@ -3,7 +3,7 @@ import ./helpers { DrawnEntry }
 const sample = `{"source":"a","destination":"b","result":"measured","mbits":941.2,"waited":1.5,`
   + `"path":["a-up","b-up"],"nodes":["a","s1","b"],"detail":"","ended":"2027-01-07T09:30:00Z"}`
 
-test "an entry is written as the ticket shows" {
+test "an entry is written as README.md shows" {
   entry = Entry {
     source: "a",
     destination: "b",

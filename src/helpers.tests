@@ -58,6 +58,9 @@ pub fn line_json() -> Text {
 // A probe that takes this long, and then prints its figure.
 pub fn measures(time: Duration) -> Script { Script { steps: [:sleep(time), :stdout("940.5\n")] } }
 
+// A probe that prints this at once.
+pub fn prints(figure: Str) -> Script { Script { steps: [:stdout("{figure}\n")] } }
+
 // What's said of one pair, cell by cell.
 pub data Row {
   source: Text,
@@ -91,6 +94,38 @@ pub fn rows_in(report: Str) -> List<Row> {
 }
 
 pub fn lines_in(report: Str) -> List<Text> { rows_in(report).map(row => row.line()) }
+
+// A saved line's values, as a row. Its waiting time has just the digits that it needs.
+pub fn saved_row(line: Str) -> Row {
+  found = entry.parse(line)
+  Row {
+    source: found.source,
+    destination: found.destination,
+    result: found.result.name.replace("_", "-"),
+    mbits: if found.mbits is some(some(mbits)) { "{mbits}" } else { "-" },
+    waited: "{found.waited}",
+    path: if found.path.is_empty() { "-" } else { found.path.join(",") },
+    detail: found.detail,
+  }
+}
+
+// Spells out a line of the results file, without its line end. `cells` is its source, destination,
+// result, mbits, waiting time and links, in that order. `nodes` is that field's JSON, if it has
+// one.
+pub fn line_of(cells: Str, nodes: Str? = none) -> Text {
+  words = cells.words().list()
+  path = words[5..].map(link => "\"{link}\"").join(",")
+  nodes_field = if nodes is some(value) { "\"nodes\":{value}," } else { "" }
+  "\{\"source\":\"{words[0]}\",\"destination\":\"{words[1]}\",\"result\":\"{words[2]}\","
+    + "\"mbits\":{words[3]},\"waited\":{words[4]},\"path\":[{path}],{nodes_field}"
+    + `"detail":"","ended":"2027-01-05T09:30:00Z"}`
+}
+
+// A results file that has these lines.
+pub fn file_of(lines: [Text]) -> Text { lines.map(line => "{line}\n").join("") }
+
+// A whole line that an earlier run left.
+pub const old_line = line_of("d c measured 7.5 0 cd")
 
 // The parts of an entry, in types that a test can draw.
 pub data DrawnEntry {

@@ -1,25 +1,26 @@
-import ./helpers { DrawnEntry }
-
-const line = `{"source":"a","destination":"b","result":"measured","mbits":941.2,"waited":1.5,`
-  + `"path":["ab"],"detail":"","ended":"2027-01-07T09:30:00Z"}`
+import ./helpers { DrawnEntry, old_line }
 
 test "blank lines don't matter, and a whole last line needs no line end" {
   (contents, count, lacks_line_end) = each(
     ("", 0, false),
     ("\n \t\r\n", 0, false),
-    ("\n{line}\r\n\r\n{line}\n", 2, false),
-    ("{line}\n{line}", 2, true),
-    ("{line}\n ", 1, true),
+    ("\n{old_line}\r\n\r\n{old_line}\n", 2, false),
+    ("{old_line}\n{old_line}", 2, true),
+    ("{old_line}\n ", 1, true),
   )
 
-  entries = List.filled(count, entry.parse(line))
+  entries = List.filled(count, entry.parse(old_line))
   expect parse(contents) == Saved { entries, whole_size: contents.size, lacks_line_end }
 }
 
 test "a bad line is refused by its number, which counts blank lines" {
-  expect parse("{line}\n\nnonsense{each("", "\n", "\n{line}")}") fails BadLine { number: 3, .. }
-  expect parse("{line}{line}") fails BadLine { number: 1, .. }
-  expect parse(concat([line, "\n", [0xff]])) fails BadLine { number: 2, .. }
+  expect parse("{old_line}\n\nnonsense{each("", "\n", "\n{old_line}")}") fails BadLine {
+    number: 3,
+    ..,
+  }
+
+  expect parse("{old_line}{old_line}") fails BadLine { number: 1, .. }
+  expect parse(concat([old_line, "\n", [0xff]])) fails BadLine { number: 2, .. }
 }
 
 test "the message has no other line's number" {
@@ -32,7 +33,7 @@ test "the message has no other line's number" {
 }
 
 test "the beginning of a line is refused if it has a line end" {
-  expect parse("{line}\n{line[..60]}\n{each("", line)}") fails BadLine { number: 2, .. }
+  expect parse("{old_line}\n{old_line[..60]}\n{each("", old_line)}") fails BadLine { number: 2, .. }
 }
 
 type FewEntries = List<DrawnEntry> where it.size <= 3

@@ -1,14 +1,17 @@
 // Sets up the simulated machine on which the tests in this folder run the real main.
 import exec
 import sim
-import server/scenarios { CommandResult }
-import ../helpers { line_json, measures }
+import server/scenarios { CommandResult, read_file }
+import ../helpers { Row, line_json, measures, saved_row }
 import ../main as prober
 
 with scenarios
 
 // The options that name the files which `with_survey` writes.
 pub const inputs = "--topology net.json --pairs pairs.txt"
+
+// The same, with the results file that `saved_text` reads.
+pub const inputs_and_results = "{inputs} --results results"
 
 // Whether a task resumes just when it's due, so that a test can expect exact waiting times.
 pub type Wakeups = on_time | a_little_late
@@ -42,3 +45,7 @@ pub fn with_line(list: Str, wakeups: Wakeups = :on_time, scene: fn()) {
 pub fn refusal(message: Str) -> CommandResult {
   CommandResult { exit_code: 2, stderr: "prober: {message}\n" }
 }
+
+pub fn saved_text() -> Text { read_file("results") else panic("there's no results file") }
+
+pub fn saved_rows() -> List<Row> { saved_text().lines().map(line => saved_row(line)) }

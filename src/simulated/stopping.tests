@@ -5,10 +5,9 @@ import sockets
 import tasks
 import unix
 import server/scenarios { HostProcess, read_file, start_command, write_file }
-import ../entry
-import ../helpers { lines_in, measures, network_json, rows_in }
+import ../helpers { Row, lines_in, measures, network_json, rows_in }
 import ../main as prober
-import ./harness { inputs, with_line, with_survey }
+import ./harness { inputs, inputs_and_results, saved_rows, with_line, with_survey }
 
 with scenarios
 
@@ -150,24 +149,17 @@ fn expect_stop(probes: [Probe], stopped_at: Duration, moves: fn(HostProcess)) {
     name => if name == "probe" { play_probe(probes) } else { play_lookout(probes) },
     () => {
       write_file("/proc/self/stat", "")
-      process = start_command("{inputs} --results results --timeout 10s probe")
+      process = start_command("{inputs_and_results} --timeout 10s probe")
       moves(process)
       expect process.wait_for_exit(3s) is not none
       expect rows_in(process.stdout()).map(row => result_in(row)) == expected
-      saved = read_file("results") else panic("there's no results file")
-      expect saved.lines().map(line => result_in_line(line)).sorted() == expected
+      expect saved_rows().map(row => result_in(row)).sorted() == expected
     },
   )
 }
 
-fn result_in(row: helpers.Row) -> Text {
+fn result_in(row: Row) -> Text {
   copy "{row.source} {row.result} {row.mbits} {row.detail}".trim()
-}
-
-fn result_in_line(line: Str) -> Text {
-  found = entry.parse(line)
-  figure = if found.mbits is some(some(mbits)) { "{mbits}" } else { "-" }
-  copy "{found.source} {found.result.name} {figure} {found.detail}".trim()
 }
 
 fn send(process: HostProcess, signal: unix.SignalKind) {

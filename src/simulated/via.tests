@@ -1,18 +1,16 @@
 // Pairs that go by way of a node.
 import io
-import json
 import tasks
-import server/scenarios { CommandResult, read_file, run_command, write_file }
+import server/scenarios { CommandResult, run_command }
 import ../helpers { network_json }
 import ./harness { inputs, refusal, with_survey }
 
 with scenarios
 
 const command = "{inputs} probe"
-const saving_command = "{inputs} --results results.jsonl probe"
 
 // Two switches that three spines join. No link leads to s4 or to lab.
-const fabric = """
+pub const fabric = """
   "nodes": ["a1", "a2", "a3", "b1", "b2", "b3", "west", "east", "s1", "s2", "s3", "s4", "lab"],
   "servers": ["a1", "a2", "a3", "b1", "b2", "b3"],
   "links": [
@@ -38,7 +36,7 @@ fn play_probe(figures: [(Text, Text)]) -> u8 {
   0
 }
 
-fn with_figures(topology: Str, list: Str, figures: [(Text, Text)], scene: fn()) {
+pub fn with_figures(topology: Str, list: Str, figures: [(Text, Text)], scene: fn()) {
   with_survey(topology, list, _ => play_probe(figures), scene)
 }
 
@@ -149,55 +147,6 @@ test "a pair that can't go by way of its node is unreachable, and says why" {
     }
 
     expect Exec.spawn.calls.size == 1
-  })
-}
-
-// A measured line for the servers that have this number, by way of the spine that has that one.
-fn line(servers: Int, spine: Int, mbits: Int, waited: F64) -> Text {
-  path: List<Text> = ["a{servers}-up", "w{spine}", "e{spine}", "b{servers}-up"]
-  "\{\"source\":\"a{servers}\",\"destination\":\"b{servers}\",\"result\":\"measured\","
-    + "\"mbits\":{mbits},\"waited\":{waited},\"path\":{json.encode(path)},"
-    + `"detail":"","ended":"2027-01-07T09:30:00Z"}`
-    + "\n"
-}
-
-test "a saved figure goes by its path, with or without via" {
-  list = "a1 b1\na1 b1 via s2\na2 b2 via s1\na2 b2\na3 b3 via s3\n"
-  figures: List<(Text, Text)> = [("a1 b1", "901"), ("a3 b3 s3", "703"), ("a3 b3 s2", "702")]
-  with_figures("\{{fabric}}", list, figures, () => {
-    lines = [
-      line(servers: 1, spine: 2, mbits: 902, waited: 1.5),
-      line(servers: 2, spine: 1, mbits: 801, waited: 0.0),
-      line(servers: 2, spine: 1, mbits: 811, waited: 20.0),
-      line(servers: 3, spine: 1, mbits: 701, waited: 10.0),
-    ]
-
-    write_file("results.jsonl", lines.join(""))
-    expect run_command(saving_command) == CommandResult {
-      stdout: """
-        SOURCE  DESTINATION  RESULT    MBIT/S  WAITED/S  PATH               DETAIL
-        a1      b1           measured     901     0.000  a1-up,w1,e1,b1-up
-        a1      b1           measured     902     1.500  a1-up,w2,e2,b1-up  from an earlier run
-        a2      b2           measured     801     0.000  a2-up,w1,e1,b2-up  from an earlier run
-        a2      b2           measured     811    20.000  a2-up,w1,e1,b2-up  from an earlier run
-        a3      b3           measured     703     0.000  a3-up,w3,e3,b3-up
-
-        """,
-    }
-
-    write_file("pairs.txt", "a3 b3 via s3\na3 b3 via s2\na3 b3\na1 b1 via west\n")
-    expect run_command(saving_command) == CommandResult {
-      stdout: """
-        SOURCE  DESTINATION  RESULT    MBIT/S  WAITED/S  PATH               DETAIL
-        a3      b3           measured     703     0.000  a3-up,w3,e3,b3-up  from an earlier run
-        a3      b3           measured     702     0.000  a3-up,w2,e2,b3-up
-        a3      b3           measured     701    10.000  a3-up,w1,e1,b3-up  from an earlier run
-        a1      b1           measured     901     0.000  a1-up,w1,e1,b1-up  from an earlier run
-
-        """,
-    }
-
-    expect read_file("results.jsonl") is some(saved) and not saved.contains("via")
   })
 }
 

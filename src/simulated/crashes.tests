@@ -1,20 +1,14 @@
 // Kills the real main and breaks its disk while it saves, and then runs it again.
 import io
-import sim
 import tasks
 import server/scenarios { CommandResult, read_file, run_command, start_command, write_file }
-import ./entry
-import ./helpers { network_json }
-import ./main as prober
+import ../helpers { Row, network_json, old_line, rows_in, saved_row }
+import ./harness { Wakeups, inputs_and_results, saved_text, with_survey }
 
-const command = "--topology net.json --pairs pairs.txt --results results probe"
+const command = "{inputs_and_results} probe"
 
 // These take turns on two links, so two run at a time. One is listed twice.
 const list: List<Text> = ["a b", "c d", "b a", "d c", "a b"]
-
-const old_line =
-  `{"source":"d","destination":"c","result":"measured","mbits":7.5,"waited":0,"path":["cd"],`
-    + `"detail":"","ended":"2027-01-05T09:30:00Z"}`
 
 port Diary {
   // Notes that a probe is about to exit, and returns a figure that no other has had.
@@ -48,36 +42,33 @@ fn count_lines() -> u8 {
   0
 }
 
-fn with_probes(scene: fn()) {
-  network = network_json("abcd", [("ab", 1), ("cd", 1)])
-  pairs = list.join("\n")
-  scenarios.run(
-    prober.main,
-    autostart: false,
-    files: [("net.json", network), ("pairs.txt", pairs)],
-    other_programs: program => if program == "probe" { play_probe() } else { count_lines() },
+fn with_probes(wakeups: Wakeups = :a_little_late, scene: fn()) {
+  with_survey(
+    network_json("abcd", [("ab", 1), ("cd", 1)]),
+    list.join("\n"),
+    program => if program == "probe" { play_probe() } else { count_lines() },
+    wakeups,
     scene,
   )
 }
 
-fn saved_text() -> Text { read_file("results") else "" }
+// The source, destination and figure in each measured row.
+fn figures_in(rows: [Row]) -> List<Text> {
+  measured = rows.filter(row => row.result == "measured")
+  measured.map(row => "{row.source} {row.destination} {row.mbits}")
+}
 
-// The source, destination and figure in each of the file's measured lines that has its last brace.
+// There's no file until a run has made one.
+fn saved_so_far() -> Text { read_file("results") else "" }
+
+// Those in the file's lines that have their last brace.
 fn saved_figures() -> List<Text> {
-  saved_text().lines().filter(line => line.ends_with("}")).filter_map(line => {
-    found = entry.parse(line)
-    some(some(figure)) = found.mbits else return none
-    "{found.source} {found.destination} {figure}"
-  })
+  figures_in(
+    saved_so_far().lines().filter(line => line.ends_with("}")).map(line => saved_row(line))
+  )
 }
 
-// The same of each row that has this text in it.
-fn reported_figures(result: CommandResult, having: Str) -> List<Text> {
-  result.stdout.lines().filter(row => row.contains(having)).map(row => {
-    cells = row.words().list()
-    "{cells[0]} {cells[1]} {cells[3]}"
-  })
-}
+fn reported_figures(result: CommandResult) -> List<Text> { figures_in(rows_in(result.stdout)) }
 
 // The next run reports each saved figure once, and probes just the other pairs. Returns the
 // figures that it should have left in the file.
@@ -85,10 +76,11 @@ fn expect_to_carry_on() -> List<Text> {
   (figures, finished) = (saved_figures(), Diary.all.size)
   result = run_command(command)
   expect result.exit_code == 0
-  expect reported_figures(result, "from an earlier run").sorted() == figures.sorted()
+  carried_over = rows_in(result.stdout).filter(row => row.detail == "from an earlier run")
+  expect carried_over.size == figures.size and figures_in(carried_over).sorted() == figures.sorted()
   expect Diary.all.size - finished == list.size - figures.size
   all_figures = figures + Diary.all[finished..]
-  expect reported_figures(result, "measured").sorted() == all_figures.sorted()
+  expect reported_figures(result).sorted() == all_figures.sorted()
   all_figures
 }
 
@@ -96,10 +88,9 @@ type Tenths = Int where 0 <= it <= 70
 type Kills = List<Tenths> where it.size <= 4
 
 test "however often it's killed, only the probes that were running are lost" (kills: Kills) {
-  with_probes(() => {
-    sim.set_max_delay(0ms)
+  with_probes(:on_time, () => {
     for tenths in kills {
-      before = saved_text()
+      before = saved_so_far()
       process = start_command(command)
       scenarios.wait(100ms * tenths + 50ms)
       process.signal(:kill)
@@ -115,7 +106,7 @@ test "a probe's line is in the file before the next probe on its link starts" {
   with_probes(() => {
     write_file("pairs.txt", "a b\nb a\na b\nb a")
     result = simulate(only: [], () => run_command(command.replace("probe", "count_lines")))
-    expect reported_figures(result, "measured") == ["a b 0", "b a 1", "a b 2", "b a 3"]
+    expect reported_figures(result) == ["a b 0", "b a 1", "a b 2", "b a 3"]
   })
 }
 
@@ -130,7 +121,7 @@ test "whatever fails, whole lines stay as they are, and the next run finishes th
     expect complaints <= 1
     if complaints == 1 { expect result.exit_code is 3 | 137 | 143 }
     if result.exit_code is 0 | 1 {
-      expect reported_figures(result, "measured").sorted() == saved_figures().sorted()
+      expect reported_figures(result).sorted() == saved_figures().sorted()
     }
 
     expect saved_figures()[1..].all(figure => Diary.all.has(figure))
