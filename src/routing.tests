@@ -33,6 +33,12 @@ test "the largest costs add up exactly" {
   expect route_of(net, "ad") == "ac cd"
 }
 
+test "two of the dearest ways are told apart by a cost of 1" {
+  most = 4294967295
+  net = network("abcd", [("ab", most), ("bd", most), ("ac", most), ("cd", most - 1)])
+  expect route_of(net, "ad") == "ac cd"
+}
+
 test "each node breaks a tie by the order of the links" {
   expect route_of(network("abcd", square), "ad") == "ab bd"
   expect route_of(network("abcd", square), "da") == "cd ac"

@@ -1,8 +1,8 @@
 // The command line, the report, and input that's refused.
 import exec { Script }
 import server/scenarios { CommandResult, run_command, start_command, write_file }
-import ../helpers { measures }
-import ./harness { inputs, refusal, with_line }
+import ../helpers { measures, network_json, prints }
+import ./harness { inputs, refusal, with_line, with_survey }
 
 with scenarios
 
@@ -20,6 +20,35 @@ test "the report has each kind of result, in the list's order" {
         a       z            unreachable       -     0.000  -      no route at a
         c       d            failed            -     0.000  cd     exit code 7: no \u{fffd}answer
         e       e            measured      940.5     0.000  -
+
+        """,
+    }
+  })
+}
+
+test "the figure is the last line of a probe's output, however the list's lines end" {
+  links = ["ab", "cd", "ef", "gh", "ij", "kl", "mn"].map(name => ("{name}", 1))
+  list = "# source destination\ra b\r\nc d  # idle\re f\n\ng h\ni j\r\nk l\nm n"
+  with_survey(network_json("abcdefghijklmn", links), list, () => {
+    counting = List.filled_by(5000, i => "{i + 1}\n").join("")
+    Exec.register("probe", prints("connecting\n 9.405e2 \r\n"), ["a", "b"])
+    Exec.register("probe", prints("0"), ["c", "d"])
+    Exec.register("probe", Script { steps: [:stdout("{counting}12")] }, ["e", "f"])
+    Exec.register("probe", prints("940 Mbit/s"), ["g", "h"])
+    Exec.register("probe", prints("-0"), ["i", "j"])
+    Exec.register("probe", prints("940\ndone"), ["k", "l"])
+    Exec.register("probe", Script { steps: [:stderr("940\n")] }, ["m", "n"])
+    expect run_command("{inputs} probe") == CommandResult {
+      exit_code: 1,
+      stdout: """
+        SOURCE  DESTINATION  RESULT    MBIT/S  WAITED/S  PATH  DETAIL
+        a       b            measured   940.5     0.000  ab
+        c       d            measured       0     0.000  cd
+        e       f            measured      12     0.000  ef
+        g       h            failed         -     0.000  gh    its last line isn't a throughput
+        i       j            failed         -     0.000  ij    its last line isn't a throughput
+        k       l            failed         -     0.000  kl    its last line isn't a throughput
+        m       n            failed         -     0.000  mn    its last line isn't a throughput
 
         """,
     }
@@ -48,7 +77,7 @@ test "a pair's via node comes after it, and isn't in the report" {
 }
 
 test "an empty list gives an empty report" {
-  with_line("", wakeups: :a_little_late, () => {
+  with_line(each("", "# nothing yet\n"), wakeups: :a_little_late, () => {
     expect run_command("{inputs} probe")
       == CommandResult { stdout: "SOURCE  DESTINATION  RESULT  MBIT/S  WAITED/S  PATH  DETAIL\n" }
   })
@@ -70,6 +99,9 @@ test "bad input is refused before any probe runs" {
     expect run_command("{inputs} probe") == refusal("net.json: there's no node named ghost")
     write_file("net.json", `{"nodes": ["a", "nas"], "servers": ["nas", "a", "nas"], "links": []}`)
     expect run_command("{inputs} probe") == refusal("net.json: the server nas is listed twice")
+    write_file("net.json", network_json("abcd", [("ab", 1), ("cd", 1)], [("a", "b", "cd")]))
+    expect run_command("{inputs} probe")
+      == refusal("net.json: a route at a uses the link cd, which doesn't end there")
     expect not Exec.calls.any(words => words[0] == "probe")
   })
 }

@@ -1,8 +1,8 @@
 // Pairs that go by way of a node.
 import io
 import tasks
-import server/scenarios { CommandResult, run_command }
-import ../helpers { network_json }
+import server/scenarios { CommandResult, run_command, write_file }
+import ../helpers { lines_in, network_json }
 import ./harness { inputs, refusal, with_survey }
 
 with scenarios
@@ -147,6 +147,24 @@ test "a pair that can't go by way of its node is unreachable, and says why" {
     }
 
     expect Exec.spawn.calls.size == 1
+  })
+}
+
+test "a pair may end where it began, unless its node is a server or its legs share a link" {
+  list = "a1 a2 via s2\na1 b1 via a2\na1 a1 via b1\na1 a1 via east\n"
+  with_figures("\{{fabric}}", list, [("p p s", "940")], () => {
+    refused = run_command(command)
+    expect refused.exit_code == 1
+      and lines_in(refused.stdout) == [
+        "a1 a2 unreachable - 0.000 - the path would cross w2 twice",
+        "a1 b1 unreachable - 0.000 - a2 is a server, and passes nothing on",
+        "a1 a1 unreachable - 0.000 - b1 is a server, and passes nothing on",
+        "a1 a1 unreachable - 0.000 - the path would cross e1 twice",
+      ]
+
+    write_file("net.json", network_json("pqrs", [("pq", 1), ("rs", 1), ("qs", 1), ("pr", 1)]))
+    write_file("pairs.txt", "p p via s\n")
+    expect lines_in(run_command(command).stdout) == ["p p measured 940 0.000 pq,qs,rs,pr"]
   })
 }
 
