@@ -8,6 +8,7 @@ import ./carry_on
 import ./entry { Entry }
 import ./interrupts { Interrupts }
 import ./lookout { Lookout }
+import ./lookout_main
 import ./pairs
 import ./report
 import ./results_file { InUse, ResultsFile }
@@ -166,7 +167,7 @@ fn run(options: Options) -> u8 {
 }
 
 fn main() -> u8 {
-  if lookout.is_this_process() { return lookout.keep_watch() }
+  if lookout_main.is_this_process() { return lookout_main.keep_watch() }
   options = cli.read<Options>("prober") catch e { return cli.report(e) }
   run(options) catch e { io.report(exit_cant_start, "prober: {e.message}") }
 }
