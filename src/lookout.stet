@@ -54,7 +54,7 @@ pub fn Lookout.start() -> Lookout? {
 
 // Ends the lookout, and returns the last that it saw of a suspension. If it has been killed or
 // doesn't answer, nothing is known of any.
-pub fn Lookout.last_sighting(edit self) -> Sighting? {
+pub fn Lookout.dismiss(edit self) -> Sighting? {
   _ = Exec.signal(try @process.child(0), :usr1, false)
   @process.set_time_limit(0, time_to_answer)
   var answer = List<u8>()

@@ -15,6 +15,7 @@ import ./results_file { InUse, ResultsFile }
 import ./routing { Pair, Route }
 import ./runner { Endings, Finding, ProbeProgram }
 import ./saved
+import ./stopping { Stopping }
 import ./survivors { Survivors }
 import ./topology { Topology }
 
@@ -124,7 +125,15 @@ fn probe_and_report(
 
   var saver = Saver { file: results, network }
   findings = with Endings = edit saver {
-    runner.run(program, network, wanted, routes, known, watched, heard, Lookout.start())
+    runner.run(
+      program,
+      network,
+      wanted,
+      routes,
+      known,
+      watched,
+      Stopping.new(heard, Lookout.start()),
+    )
   }
 
   // Nothing is printed until now, since a slow reader would hold up the probes' timeouts.

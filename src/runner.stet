@@ -3,10 +3,11 @@ import children { Children }
 import exec
 import tasks
 import ./interrupts { Interrupts }
-import ./lookout { Launched, Lookout, Sighting }
+import ./lookout { Sighting }
 import ./outcome { Failure, Outcome, Tail }
 import ./routing { Pair, Route }
 import ./schedule { ProbeId, Schedule, Stage }
+import ./stopping { Stopping }
 import ./survivors { Earlier, Survivors }
 import ./topology { LinkId, Topology }
 
@@ -44,7 +45,6 @@ pub port Endings {
 type Attempt {
   waited: Duration,
   earlier: Earlier,
-  process: Launched?,  // This is none if it failed to start.
   output: Tail = Tail.empty(),
   errors: Tail = Tail.empty(),
 }
@@ -58,15 +58,12 @@ type Run {
   schedule: Schedule,
   processes: Children<ProbeId>,
   survivors: Survivors,
-  interrupts: Interrupts,
-  lookout: Lookout?,
+  stopping: Stopping,
   attempts: Map<ProbeId, Attempt> = Map(),
   findings: List<Finding?>,
   next_up: ProbeId? = none,      // a probe that has its links, but no process yet
   is_system_full: Bool = false,  // There was no room for that process, so it waits for an exit.
   retried: ProbeId? = none,      // the latest whose start was tried again with no others running
-  is_stopping: Bool = false,     // The prober has been told to stop.
-  sighting: Sighting? = none,    // the lookout's last before that
 }
   claim @routes.size == @pairs.size, @findings.size == @pairs.size
   claim @schedule.stages.size == @pairs.size
@@ -182,10 +179,9 @@ pub fn run(
   routes: [Route],
   known: [Finding?],
   take watched: Survivors,
-  take heard: Interrupts,
-  take observer: Lookout?,
+  take stop: Stopping,
 ) -> List<Finding> {
-  proved require watched.suspects.is_empty()
+  proved require watched.suspects.is_empty(), not stop.has_begun
   proved require routes.size == pairs.size, known.size == pairs.size
   proved require every i, route in routes {
     if route is :path(path) { routing.is_path(network.links, pairs[i], path) }
@@ -263,8 +259,7 @@ pub fn run(
     schedule: plan,
     processes: Children<ProbeId>.new(max_queued_bytes: 0),
     survivors: watched,
-    interrupts: heard,
-    lookout: observer,
+    stopping: stop,
     findings,
   }
 
@@ -296,13 +291,16 @@ fn Run.run_probes(edit self) -> Failure {
   }
 
   claim @routes == old @routes
-  proved require not @is_system_full, not @is_stopping
+  proved require not @is_system_full, not @stopping.has_begun
 
-  while not @check_for_stop() {
+  loop {
     invariant if @is_system_full { last exec.start returned :failed(:too_many | :busy) }
 
     // Each turn ends with a wait. The prover takes much longer to find this by itself.
     invariant after exec.start returned _ { Children.wait called }
+
+    @stopping.notice_signal()
+    if @stopping.has_begun { return :interrupted }
 
     if @next_to_launch() is some(probe) {
       @launch(probe)
@@ -313,32 +311,14 @@ fn Run.run_probes(edit self) -> Failure {
       return :link_never_freed
     }
   }
-
-  :interrupted
-}
-
-// Returns whether the prober has been told to stop.
-fn Run.check_for_stop(edit self) -> Bool {
-  if not @is_stopping and @interrupts.is_told_to_stop() {
-    @is_stopping = true
-    if edit @lookout is some(observer) { @sighting = observer.last_sighting() }
-  }
-
-  @is_stopping
-}
-
-// Whether the probe is known to have ended before the prober last resumed. A signal that's sent
-// during a suspension only counts from then.
-fn had_ended_on_resume(attempt: Attempt, sighting: Sighting?) -> Bool {
-  sighting is some(seen) and attempt.process is some(process) and seen.shows_ended(process)
 }
 
 // Children.stop_all would drop the probes' endings, which have to be saved.
 fn Run.stop_probes(edit self) {
   claim @attempts.is_empty()
 
-  for probe, attempt in @attempts {
-    if had_ended_on_resume(attempt, @sighting) {
+  for probe, _ in @attempts {
+    if @stopping.had_ended_on_resume(probe) {
       // Its output is still to be read, but some other process may be holding that open.
       @processes.set_time_limit(probe, @program.grace)
     } else {
@@ -388,10 +368,8 @@ fn Run.launch(edit self, probe: ProbeId) {
   // the links after they're freed.
   options = exec.Start { output: :pipe, error: :pipe, group: :tree(@program.grace) }
   earlier = Earlier.list_now()
-  began = lookout.now()
-
-  // A canceled start would lose the probe, though it may have finished during a suspension.
-  started = tasks.uncanceled(forever, () => exec.start("{@program.command} {names}", options))
+  command: Command = "{@program.command} {names}"
+  started = @stopping.watch_start(probe, () => exec.start(command, options))
   if started is :failed(:too_many | :busy) and not @attempts.is_empty() {
     @is_system_full = true
     return
@@ -403,8 +381,7 @@ fn Run.launch(edit self, probe: ProbeId) {
     return
   }
 
-  process: Launched? = if started is :started(child) { Launched.of(child, began) } else { none }
-  @attempts[probe] = Attempt { waited: @schedule.time_waited(probe, @elapsed()), earlier, process }
+  @attempts[probe] = Attempt { waited: @schedule.time_waited(probe, @elapsed()), earlier }
   @next_up = none
   stop = exec.StopOptions { grace: @program.grace }
   if not @processes.add(probe, started, @program.timeout, stop) { panic("a probe ran twice") }
@@ -434,7 +411,9 @@ fn Run.wait_for_events(edit self, limit: Duration) {
     () => @processes.wait(),
   )
 
-  _ = @check_for_stop()
+  // This has to come between seeing the endings and judging them. Otherwise a probe that was cut
+  // short just after the last look for a signal would give a figure.
+  @stopping.notice_signal()
   while @processes.next() is some(event) {
     match event {
       :output(probe, chunk) => @attempts[probe].output.add(chunk)
@@ -469,7 +448,7 @@ fn Run.handle_ending(edit self, probe: ProbeId, ending: exec.RunResult) {
   // No other finding changes.
   claim (old @attempts).get(probe) is some(attempt)
     and @findings[probe] is some(finding)
-    and if old @is_stopping and not had_ended_on_resume(attempt, old @sighting) {
+    and if (old @stopping).has_begun and not (old @stopping).had_ended_on_resume(probe) {
       finding.outcome is :failed(:interrupted)
     } else {
       identical(finding.outcome, outcome.judge(ending, attempt.output, attempt.errors))
@@ -496,12 +475,13 @@ fn Run.handle_ending(edit self, probe: ProbeId, ending: exec.RunResult) {
 
   now = @elapsed()
   attempt = @attempts.swap_remove(probe) else panic("a probe ends once, after it was launched")
-  result: Outcome = if @is_stopping and not had_ended_on_resume(attempt, @sighting) {
+  result: Outcome = if @stopping.may_have_cut_short(probe) {
     :failed(:interrupted)
   } else {
     outcome.judge(ending, attempt.output, attempt.errors)
   }
 
+  @stopping.forget(probe)
   found = Finding { outcome: result, waited: attempt.waited }
   Endings.note(@pairs[probe], @routes[probe], found)
   record(edit @findings, probe, found)

@@ -22,7 +22,7 @@ fn probe_line(list: Str, timeout: Duration = 10s) -> List<Finding> {
   (routes, watched) = (routing.find_routes(line, wanted), Survivors.watch())
   interrupts.listen(
     1m,
-    (take heard) => run(program, line, wanted, routes, known, watched, heard, none),
+    (take heard) => run(program, line, wanted, routes, known, watched, Stopping.new(heard, none)),
   )
 }
 
