@@ -49,6 +49,9 @@ type Attempt {
   errors: Tail = Tail.empty(),
 }
 
+// When a start that the system refused is to be tried again.
+type Retry = after_an_exit | at_once
+
 type Run {
   program: read ProbeProgram,
   nodes: [Text],
@@ -61,9 +64,8 @@ type Run {
   stopping: Stopping,
   attempts: Map<ProbeId, Attempt> = Map(),
   findings: List<Finding?>,
-  next_up: ProbeId? = none,      // a probe that has its links, but no process yet
-  is_system_full: Bool = false,  // There was no room for that process, so it waits for an exit.
-  retried: ProbeId? = none,      // the latest whose start was tried again with no others running
+  next_up: ProbeId? = none,  // a probe that has its links, but no process yet
+  retry: Retry? = none,      // if the system has refused that process
 }
   claim @routes.size == @pairs.size, @findings.size == @pairs.size
   claim @schedule.stages.size == @pairs.size
@@ -84,7 +86,7 @@ type Run {
   }
 
   // A full system is always waiting for some exit.
-  claim if @is_system_full { not @attempts.is_empty() }
+  claim if @retry == :after_an_exit { not @attempts.is_empty() }
 
   // The links that are reserved are those of the path that's reported.
   claim every probe, route in @routes {
@@ -291,10 +293,10 @@ fn Run.run_probes(edit self) -> Failure {
   }
 
   claim @routes == old @routes
-  proved require not @is_system_full, not @stopping.has_begun
+  proved require not @is_system_full(), not @stopping.has_begun
 
   loop {
-    invariant if @is_system_full { last exec.start returned :failed(:too_many | :busy) }
+    invariant if @is_system_full() { last exec.start returned :failed(:too_many | :busy) }
 
     // Each turn ends with a wait. The prover takes much longer to find this by itself.
     invariant after exec.start returned _ { Children.wait called }
@@ -329,28 +331,30 @@ fn Run.stop_probes(edit self) {
   while @expects_an_exit(patience_when_canceled) { @wait_for_events(forever) }
 }
 
+fn Run.is_system_full(self) -> Bool { @retry == :after_an_exit }
+
 fn Run.expects_an_exit(self, limit: Duration) -> Bool {
   not @attempts.is_empty()
     or (@survivors.latest_ending() is some(ended) and @elapsed() - ended < limit)
 }
 
 fn Run.next_to_launch(edit self) -> ProbeId? {
-  claim @is_system_full == old @is_system_full
-  claim if @is_system_full { result is none }
+  claim @retry == old @retry
+  claim if @is_system_full() { result is none }
   claim if result is none {
-    @is_system_full or @has_started_all_it_can()
+    @is_system_full() or @has_started_all_it_can()
   } else {
     result == @next_up
   }
 
-  if @is_system_full { return none }
+  if @is_system_full() { return none }
   if @next_up is none { @next_up = @schedule.start_next() }
   @next_up
 }
 
 fn Run.launch(edit self, probe: ProbeId) {
-  proved require @next_up == probe and not @is_system_full
-  claim if @is_system_full { last exec.start returned :failed(:too_many | :busy) }
+  proved require @next_up == probe and not @is_system_full()
+  claim if @is_system_full() { last exec.start returned :failed(:too_many | :busy) }
 
   // No process goes untracked, so the claims about attempts cover every one that's started.
   claim exec.start.calls.size == 1
@@ -370,21 +374,24 @@ fn Run.launch(edit self, probe: ProbeId) {
   earlier = Earlier.list_now()
   command: Command = "{@program.command} {names}"
   started = @stopping.watch_start(probe, () => exec.start(command, options))
-  if started is :failed(:too_many | :busy) and not @attempts.is_empty() {
-    @is_system_full = true
-    return
-  }
-
-  // A start also gives up as busy after 30s, even if the prober spent them suspended.
-  if started is :failed(:busy) and @retried != probe {
-    @retried = probe
-    return
-  }
+  @retry = retry_for(started, is_alone: @attempts.is_empty(), previous: @retry)
+  if @retry is not none { return }
 
   @attempts[probe] = Attempt { waited: @schedule.time_waited(probe, @elapsed()), earlier }
   @next_up = none
   stop = exec.StopOptions { grace: @program.grace }
   if not @processes.add(probe, started, @program.timeout, stop) { panic("a probe ran twice") }
+}
+
+// Returns none if this start stands, whether or not it succeeded.
+fn retry_for(started: exec.StartResult, is_alone: Bool, previous: Retry?) -> Retry? {
+  match started {
+    // The system is full, and another probe's exit will make room.
+    :failed(:too_many | :busy) if not is_alone => :after_an_exit
+    // A start also gives up as busy after 30s, even if the prober spent them suspended.
+    :failed(:busy) if previous != :at_once => :at_once
+    else => none
+  }
 }
 
 fn probe_arguments(nodes: [Text], pair: Pair) -> List<Text> {
@@ -394,7 +401,7 @@ fn probe_arguments(nodes: [Text], pair: Pair) -> List<Text> {
 }
 
 fn Run.wait_for_events(edit self, limit: Duration) {
-  claim if @is_system_full { old @is_system_full }
+  claim if @is_system_full() { (old self).is_system_full() }
 
   // A probe gives a figure only if there was still no signal after its ending had been seen, or the
   // lookout saw that it had ended during a suspension.
@@ -458,7 +465,7 @@ fn Run.handle_ending(edit self, probe: ProbeId, ending: exec.RunResult) {
     other == probe or identical(finding, (old @findings)[other])
   }
 
-  claim not @is_system_full
+  claim not @is_system_full()
 
   // Its own finding is passed on once, and before its links can be freed.
   claim Endings.note.calls.size == 1
@@ -485,7 +492,7 @@ fn Run.handle_ending(edit self, probe: ProbeId, ending: exec.RunResult) {
   found = Finding { outcome: result, waited: attempt.waited }
   Endings.note(@pairs[probe], @routes[probe], found)
   record(edit @findings, probe, found)
-  @is_system_full = false
+  @retry = none
 
   // It's complete if all of its processes exited by themselves. But it may also be if the process
   // that watches the tree was killed, and then the others are still there.
