@@ -6,19 +6,23 @@ import sockets
 import tasks
 import unix
 
-pub const signals: List<unix.SignalKind> = [:int, :term, :hup]
+const signals: List<unix.SignalKind> = [:int, :term, :hup]
 
 // If the signals can't be caught, there's no level, and they end the program at once.
 pub unique type Interrupts { stop_level: Int? }
 
-// Call this inside `sockets.until_signal`, with the same signals and grace period.
-pub fn listen<R: Owned>(grace: Duration, work: fn(take Interrupts) -> R) -> R {
-  // `sockets.receive_signals` would also catch one that the prober was started to ignore.
-  caught = Signals.catch(signals, false, grace.ms())
-  stop_level: Int? = if caught is :held(level, _) { level } else { none }
-  result = work(Interrupts { stop_level })
-  if stop_level is some(level) { _ = Signals.release(level, false) }
-  result
+// Runs `work` with the signals caught, and cancels it if one comes. It then has `grace` to finish.
+// Returns its result, and any signal.
+pub fn listen<R: Owned>(grace: Duration, work: fn(take Interrupts) -> R) -> (R, unix.SignalKind?) {
+  sockets.until_signal(signals, grace, () => {
+    // This second level is the one to ask. `sockets.receive_signals` would also catch a signal that
+    // the prober was started to ignore.
+    caught = Signals.catch(signals, false, grace.ms())
+    stop_level: Int? = if caught is :held(level, _) { level } else { none }
+    result = work(Interrupts { stop_level })
+    if stop_level is some(level) { _ = Signals.release(level, false) }
+    result
+  })
 }
 
 // Whether one of the signals has been sent by now.

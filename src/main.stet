@@ -2,11 +2,10 @@
 import cli
 import exec
 import io
-import sockets
 import tasks
 import ./carry_on
 import ./entry { Entry }
-import ./interrupts { Interrupts }
+import ./interrupts
 import ./lookout { Lookout }
 import ./lookout_main
 import ./pairs
@@ -103,46 +102,15 @@ Saver is Endings {
   }
 }
 
-fn probe_and_report(
-  program: ProbeProgram,
-  network: Topology,
-  wanted: [Pair],
-  routes: [Route],
-  known: [Finding?],
-  take watched: Survivors,
-  take results: ResultsFile?,
-  take heard: Interrupts,
-) -> u8 {
-  proved require watched.suspects.is_empty()
-  proved require routes.size == wanted.size, known.size == wanted.size
-  proved require every i, route in routes {
-    if route is :path(path) { routing.is_path(network.links, wanted[i], path) }
-  }
+fn Saver.has_failed(self) -> Bool { @file is some(file) and file.has_failed }
 
-  proved require every i, earlier in known {
-    if earlier is some(finding) { runner.is_carried_over(finding) and routes[i] is :path(_) }
-  }
-
-  var saver = Saver { file: results, network }
-  findings = with Endings = edit saver {
-    runner.run(
-      program,
-      network,
-      wanted,
-      routes,
-      known,
-      watched,
-      Stopping.new(heard, Lookout.start()),
-    )
-  }
-
-  // Nothing is printed until now, since a slow reader would hold up the probes' timeouts.
-  text = report.format(network, wanted, routes, findings)
-  tasks.uncanceled(forever, () => io.write_stdout(text)) catch e {
+// Prints the report, and returns the exit code.
+fn finish(report_text: Str, findings: [Finding], saver: Saver) -> u8 {
+  tasks.uncanceled(forever, () => io.write_stdout(report_text)) catch e {
     return io.report(exit_output_lost, "prober: the report is incomplete: {e}")
   }
 
-  if saver.file is some(file) and file.has_failed { return exit_output_lost }
+  if saver.has_failed() { return exit_output_lost }
   if findings.all(finding => finding.outcome is :measured(_)) { 0 } else { exit_not_all_measured }
 }
 
@@ -157,18 +125,21 @@ fn run(options: Options) -> u8 {
   watched = watch_processes()
 
   // This may remove a line that was cut off, so it comes after every other reason not to start.
-  (opened, entries) = open_results(options.results)
-  var results = opened
+  (results, entries) = open_results(options.results)
+  var saver = Saver { file: results, network }
 
   // This can take minutes and never waits, so it wouldn't notice a signal that had been caught.
   routes = routing.find_routes(network, wanted)
   known = carry_on.earlier_findings(network, wanted, routes, entries)
 
-  time_to_stop = program.grace + time_to_report
-  (exit_code, received) = sockets.until_signal(interrupts.signals, time_to_stop, () => {
-    interrupts.listen(time_to_stop, (take heard) => {
-      probe_and_report(program, network, wanted, routes, known, watched, results.take(), heard)
-    })
+  (exit_code, received) = interrupts.listen(program.grace + time_to_report, (take heard) => {
+    stop = Stopping.new(heard, Lookout.start())
+    findings = with Endings = edit saver {
+      runner.run(program, network, wanted, routes, known, watched, stop)
+    }
+
+    // Nothing is printed until now, since a slow reader would hold up the probes' timeouts.
+    finish(report.format(network, wanted, routes, findings), findings, saver)
   })
 
   if received is some(signal) { Signals.exit_with_signal(signal) }

@@ -20,10 +20,11 @@ fn probe_line(list: Str, timeout: Duration = 10s) -> List<Finding> {
   program = ProbeProgram { command: "probe", timeout, grace: 2s }
   known = List<Finding?>.filled(wanted.size, none)
   (routes, watched) = (routing.find_routes(line, wanted), Survivors.watch())
-  interrupts.listen(
-    1m,
-    (take heard) => run(program, line, wanted, routes, known, watched, Stopping.new(heard, none)),
-  )
+  (findings, _) = interrupts.listen(1m, (take heard) => {
+    run(program, line, wanted, routes, known, watched, Stopping.new(heard, none))
+  })
+
+  findings
 }
 
 // std/children acts in the millisecond after a deadline.
