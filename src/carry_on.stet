@@ -1,8 +1,7 @@
 // Decides which pairs take their figures from an earlier run, in place of being probed.
-import ./entry { Entry }
-import ./report
 import ./routing { Pair, Route }
 import ./runner { Finding }
+import ./saved_line { Entry }
 import ./topology { LinkId, NodeId, Topology }
 
 // What a figure is for.
@@ -24,8 +23,8 @@ pub fn earlier_findings(
       runner.is_carried_over(finding)
         and finding.saved_entry is some(at)
         and at < entries.size
-        and report.is_entry_for(entries[at], network, pairs[i], routes[i])
-        and report.has_figure_of(entries[at], finding.outcome)
+        and saved_line.is_entry_for(entries[at], network, pairs[i], routes[i])
+        and saved_line.has_figure_of(entries[at], finding.outcome)
     }
   }
 
@@ -48,18 +47,18 @@ fn subject_of_pair(pair: Pair, route: Route) -> Subject? {
 
 // The topology may have changed between the runs. So this is none if it lacks one of the line's
 // names, or if the line has nodes, and its links now pass others.
-fn subject_of_figure(network: Topology, saved: Entry) -> Subject? {
-  if saved.result is not :measured { return none }
-  source = network.node_named(saved.source) catch _ { return none }
-  destination = network.node_named(saved.destination) catch _ { return none }
-  path = try network.links_named(saved.path)
-  if saved.nodes is some(some(names)) and network.nodes_along(source, path) != names { return none }
+fn subject_of_figure(network: Topology, entry: Entry) -> Subject? {
+  if entry.result is not :measured { return none }
+  source = network.node_named(entry.source) catch _ { return none }
+  destination = network.node_named(entry.destination) catch _ { return none }
+  path = try network.links_named(entry.path)
+  if entry.nodes is some(some(names)) and network.nodes_along(source, path) != names { return none }
   Subject { source, destination, path }
 }
 
-fn finding_from(saved: Entry, position: Size) -> Finding {
-  some(some(figure)) = saved.mbits else panic("a measured entry has a figure")
-  waited = Duration.from_float_seconds(saved.waited) else panic("an entry's wait is in range")
+fn finding_from(entry: Entry, position: Size) -> Finding {
+  some(some(figure)) = entry.mbits else panic("a measured entry has a figure")
+  waited = Duration.from_float_seconds(entry.waited) else panic("an entry's wait is in range")
   Finding { outcome: :measured(figure), waited, saved_entry: position }
 }
 

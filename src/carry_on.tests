@@ -1,8 +1,8 @@
 import json
 import time
-import ./entry { Verdict }
 import ./helpers { network }
 import ./pairs as pair_list
+import ./saved_line { Verdict }
 
 // Few enough names that drawn lines often match. No node is named "gone", and z has no link.
 type Node = a | b | z | gone
@@ -175,9 +175,10 @@ test "a figure is carried over just if its pair still passes the same nodes, in 
   pair = pair_list.parse("a b", before)[0]
   finding = Finding { outcome: :measured(940.0), waited: 0s }
   route = routing.find_routes(before, [pair])[0]
-  line = report.entry_of(before, pair, route, finding, Moment.epoch()).line()
+  line = Entry.of(before, pair, route, finding, Moment.epoch()).line()
 
   wanted = pair_list.parse("a b", after)
-  found = earlier_findings(after, wanted, routing.find_routes(after, wanted), [entry.parse(line)])
+  found =
+    earlier_findings(after, wanted, routing.find_routes(after, wanted), [saved_line.parse(line)])
   expect (found[0] is not none) == (now.passed() == then.passed())
 }

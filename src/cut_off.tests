@@ -1,5 +1,5 @@
-import ./entry { Entry }
 import ./helpers { DrawnEntry }
+import ./saved_line { Entry }
 
 fn expect_every_cut(written: Entry) {
   line = written.line()

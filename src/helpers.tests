@@ -2,7 +2,7 @@
 import exec { Script }
 import json
 import time
-import ./entry { Entry, Figure, Verdict }
+import ./saved_line { Entry, Figure, Verdict }
 import ./topology { Topology }
 
 // The JSON for a network whose nodes have one-letter names. Each link is named for its two ends, as
@@ -97,7 +97,7 @@ pub fn lines_in(report: Str) -> List<Text> { rows_in(report).map(row => row.line
 
 // A saved line's values, as a row. Its waiting time has just the digits that it needs.
 pub fn saved_row(line: Str) -> Row {
-  found = entry.parse(line)
+  found = saved_line.parse(line)
   Row {
     source: found.source,
     destination: found.destination,

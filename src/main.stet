@@ -4,7 +4,6 @@ import exec
 import io
 import tasks
 import ./carry_on
-import ./entry { Entry }
 import ./interrupts
 import ./lookout { Lookout }
 import ./lookout_main
@@ -14,6 +13,7 @@ import ./results_file { InUse, ResultsFile }
 import ./routing { Pair, Route }
 import ./runner { Endings, Finding, ProbeProgram }
 import ./saved
+import ./saved_line { Entry }
 import ./stopping { Stopping }
 import ./survivors { Survivors }
 import ./topology { Topology }
@@ -98,7 +98,7 @@ type Saver { file: ResultsFile?, network: Topology }
 Saver is Endings {
   fn note(edit self, pair: Pair, route: Route, finding: Finding) {
     edit file = @file else return
-    file.add(report.entry_of(@network, pair, route, finding, Clock.now()))
+    file.add(Entry.of(@network, pair, route, finding, Clock.now()))
   }
 }
 

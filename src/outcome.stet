@@ -1,5 +1,6 @@
 // What became of a probe, judged by how its process ended and what it printed.
 import exec
+import printf
 import system
 import ./routing { DeadEnd }
 
@@ -18,6 +19,29 @@ pub type Failure =
   | no_throughput
   | interrupted
   | link_never_freed
+
+// As the report and the saved line both give it.
+pub fn Failure.detail(self) -> Text {
+  match self {
+    :not_runnable => "didn't start: the file isn't a program"
+    :not_started(cause) => "didn't start: {cause}"
+    :exit_code(code, none) => "exit code {code}"
+    :exit_code(code, some(message)) => "exit code {code}: {printable(message)}"
+    :killed(signal) => "killed by signal {signal}"
+    :needs_terminal => "tried to use the terminal"
+    :left_processes => "left processes running"
+    :no_throughput => "its last line isn't a throughput"
+    :interrupted => "interrupted"
+    :link_never_freed => "not run: a probe that wouldn't exit held one of its links"
+  }
+}
+
+// Cleans a probe's message as the report's table cleans every cell. The invisible direction marks
+// are left out, and other control characters are replaced.
+fn printable(message: Str) -> Text {
+  unmarked = message.replace("\u{200e}", "").replace("\u{200f}", "").replace("\u{61c}", "")
+  printf.replace_control_chars(unmarked)
+}
 
 // A probe may print without end, and only its last line matters.
 const tail_bytes = 4096

@@ -1,3 +1,5 @@
+import unicode
+
 fn tail_of(text: Str) -> Tail {
   var tail = Tail.empty()
   tail.add(text)
@@ -40,4 +42,13 @@ test "it doesn't matter how the output is split into chunks" (chunks: List<List<
   for chunk in chunks { pieces.add(chunk) }
   whole.add(chunks.flat_map(chunk => copy chunk))
   expect pieces.last_line() == whole.last_line()
+}
+
+test "a probe's message is cleaned just as a table's cell is, whatever characters it has" {
+  var message = ""
+  for code in 0..=0x10ffff {
+    if Char.of(u32(code)) is some(c) { message.push_char(c) }
+  }
+
+  expect "{printable(message)}\n" == unicode.format_table([[message]], [:left])
 }

@@ -1,7 +1,7 @@
 // The file that `--results` names, which a run has to itself from start to end.
 import io
-import ./entry { Entry }
 import ./saved
+import ./saved_line { Entry }
 
 // A run that has just been killed keeps its lock until the system has cleared it away.
 const time_for_killed_run = 250ms

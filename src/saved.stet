@@ -2,7 +2,7 @@
 import json
 import system
 import ./cut_off { is_cut_off }
-import ./entry { Entry }
+import ./saved_line { Entry }
 
 pub data Saved {
   entries: List<Entry>,
@@ -42,7 +42,7 @@ pub fn parse(contents: [u8]) -> Saved {
   for line in whole.split('\n') {
     number += 1
     if line.trim().is_empty() { continue }
-    entries.push(entry.parse(line) catch cause { fail BadLine { number, cause } })
+    entries.push(saved_line.parse(line) catch cause { fail BadLine { number, cause } })
   }
 
   Saved { entries, whole_size: whole.size, lacks_line_end: whole.size > last_line_start }

@@ -9,7 +9,7 @@ test "blank lines don't matter, and a whole last line needs no line end" {
     ("{old_line}\n ", 1, true),
   )
 
-  entries = List.filled(count, entry.parse(old_line))
+  entries = List.filled(count, saved_line.parse(old_line))
   expect parse(contents) == Saved { entries, whole_size: contents.size, lacks_line_end }
 }
 

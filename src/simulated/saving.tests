@@ -3,8 +3,8 @@ import exec { Script }
 import server/scenarios {
   CommandResult, main_host, read_file, run_command, start_command, write_file,
 }
-import ../entry
 import ../helpers { file_of, line_json, line_of, measures, old_line }
+import ../saved_line
 import ./harness { inputs_and_results, refusal, saved_rows, saved_text, with_line }
 
 with scenarios
@@ -33,7 +33,8 @@ test "each probe gets a line as it ends, and an unreachable pair gets none" {
       "d e timed-out - 0 de",
     ]
 
-    expect entry.parse(saved_text().lines()[3]).ended.moment() == (began + 4500400us).round_down(1s)
+    expect saved_line.parse(saved_text().lines()[3]).ended.moment()
+      == (began + 4500400us).round_down(1s)
 
     // Saving changes nothing in the report.
     expect run_command(command.replace("--results results ", ""))

@@ -1,4 +1,5 @@
-import ./helpers { DrawnEntry }
+import ./helpers { DrawnEntry, network, rows_in }
+import ./report
 
 const sample = `{"source":"a","destination":"b","result":"measured","mbits":941.2,"waited":1.5,`
   + `"path":["a-up","b-up"],"nodes":["a","s1","b"],"detail":"","ended":"2027-01-07T09:30:00Z"}`
@@ -68,4 +69,20 @@ test "any entry is one line, and reads back exactly" (drawn: DrawnEntry) {
 test "so does a figure at either end of the range, or one with every digit" {
   figure: Figure = each(0.0, 5e-324, 0.1 + 0.2, 1e21, F64.max_value())
   expect parse(Entry { ..parse(sample), mbits: some(figure) }.line()).mbits == some(some(figure))
+}
+
+type Micros = Int where 0 <= it < 1000
+
+test "a line has its row's waiting time, even at half a millisecond" (ms: u32, micros: Micros) {
+  (net, pair) = (network("a", []), Pair { source: 0, destination: 0 })
+  finding = Finding { outcome: :timed_out, waited: 1ms * ms + 1us * each(Int(micros), 500) }
+  row = rows_in(report.format(net, [pair], [:path([])], [finding]))[0]
+  expect Entry.of(net, pair, :path([]), finding, Moment.epoch()).waited == row.waited.to_float()
+}
+
+test "a half goes whichever way its float lies" {
+  expect rounded_seconds(1_500us) == 0.002
+  expect rounded_seconds(19_500us) == 0.019
+  expect rounded_seconds(62_500us) == 0.063
+  expect rounded_seconds(1_000_500us) == 1.0
 }
