@@ -48,16 +48,16 @@ fn subject_of_pair(pair: Pair, route: Route) -> Subject? {
 // The topology may have changed between the runs. So this is none if it lacks one of the line's
 // names, or if the line has nodes, and its links now pass others.
 fn subject_of_figure(network: Topology, entry: Entry) -> Subject? {
-  if entry.result is not :measured { return none }
+  if entry.result is not :measured(_) { return none }
   source = network.node_named(entry.source) catch _ { return none }
   destination = network.node_named(entry.destination) catch _ { return none }
   path = try network.links_named(entry.path)
-  if entry.nodes is some(some(names)) and network.nodes_along(source, path) != names { return none }
+  if entry.nodes is some(names) and network.nodes_along(source, path) != names { return none }
   Subject { source, destination, path }
 }
 
 fn finding_from(entry: Entry, position: Size) -> Finding {
-  some(some(figure)) = entry.mbits else panic("a measured entry has a figure")
+  :measured(figure) = entry.result else panic("only a measured entry is offered")
   waited = Duration.from_float_seconds(entry.waited) else panic("an entry's wait is in range")
   Finding { outcome: :measured(figure), waited, saved_entry: position }
 }

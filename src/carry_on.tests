@@ -2,7 +2,6 @@ import json
 import time
 import ./helpers { network }
 import ./pairs as pair_list
-import ./saved_line { Verdict }
 
 // Few enough names that drawn lines often match. No node is named "gone", and z has no link.
 type Node = a | b | z | gone
@@ -10,7 +9,8 @@ type Way = direct | around | backwards | empty | joined
 type Via = c | d
 data Listing { from: Node, to: Node, via: Via? = none } where from is not :gone and to is not :gone
 type Nodes = lacking | present | other_switch | reversed | too_few
-data Line { from: Node, to: Node, way: Way, result: Verdict, nodes: Nodes = :lacking }
+type Ending = measured | failed | timed_out
+data Line { from: Node, to: Node, way: Way, result: Ending, nodes: Nodes = :lacking }
 
 table links_of(way: Way) -> List<Text> {
   :direct    => ["ac", "cb"]
@@ -75,11 +75,14 @@ fn expect_model(listings: [Listing], lines: [Line]) {
   entries = List.filled_by(lines.size, i => Entry {
     source: lines[i].from.name,
     destination: lines[i].to.name,
-    result: lines[i].result,
-    mbits: if lines[i].result is :measured { some(some(F64(i) + 0.1)) } else { some(none) },
+    result: match lines[i].result {
+      :measured => :measured(F64(i) + 0.1)
+      :failed => :failed
+      :timed_out => :timed_out
+    },
     waited: F64(i) / 1000.0,
     path: links_of(lines[i].way),
-    nodes: if lines[i].passed() is some(names) { some(some(names)) } else { none },
+    nodes: lines[i].passed(),
     detail: "",
     ended: time.Timestamp.of(Moment.epoch() - 1s * i),  // A line's age doesn't count.
   })

@@ -15,8 +15,7 @@ test "a line that the prober wrote can be cut off at any byte" (drawn: DrawnEntr
 test "that includes the middle of a character, an escape or an exponent" {
   drawn = DrawnEntry {
     names: ("zürich", `"東京"\`),
-    result: each(:measured, :failed, :timed_out),
-    figure: each(0.0, 1.25e-7, 1e300),
+    result: each(:measured(0.0), :measured(1.25e-7), :measured(1e300), :failed, :timed_out),
     waited_ms: 1005,
     path: ["🙂", "a/b"],
     nodes: if each(false, true) { ["zürich", "s", `"東京"\`] } else { none },

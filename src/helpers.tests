@@ -2,7 +2,7 @@
 import exec { Script }
 import json
 import time
-import ./saved_line { Entry, Figure, Verdict }
+import ./saved_line { Entry, Verdict }
 import ./topology { Topology }
 
 // The JSON for a network whose nodes have one-letter names. Each link is named for its two ends, as
@@ -98,11 +98,17 @@ pub fn lines_in(report: Str) -> List<Text> { rows_in(report).map(row => row.line
 // A saved line's values, as a row. Its waiting time has just the digits that it needs.
 pub fn saved_row(line: Str) -> Row {
   found = saved_line.parse(line)
+  (result, mbits): (Text, Text) = match found.result {
+    :measured(figure) => ("measured", "{figure}")
+    :failed => ("failed", "-")
+    :timed_out => ("timed-out", "-")
+  }
+
   Row {
     source: found.source,
     destination: found.destination,
-    result: found.result.name.replace("_", "-"),
-    mbits: if found.mbits is some(some(mbits)) { "{mbits}" } else { "-" },
+    result,
+    mbits,
     waited: "{found.waited}",
     path: if found.path.is_empty() { "-" } else { found.path.join(",") },
     detail: found.detail,
@@ -131,7 +137,6 @@ pub const old_line = line_of("d c measured 7.5 0 cd")
 pub data DrawnEntry {
   names: (Text, Text),
   result: Verdict,
-  figure: Figure,
   waited_ms: u32,
   path: List<Text>,
   nodes: List<Text>?,
@@ -144,10 +149,9 @@ pub fn DrawnEntry.entry(self) -> Entry {
     source: @names.0,
     destination: @names.1,
     result: @result,
-    mbits: if @result is :measured { some(some(@figure)) } else { some(none) },
     waited: F64(@waited_ms) / 1000.0,
     path: @path,
-    nodes: if @nodes is some(names) { some(some(names)) } else { none },
+    nodes: @nodes,
     detail: @detail,
     ended: time.Timestamp.of(Moment.from_seconds(@ended_seconds)),
   }

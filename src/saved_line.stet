@@ -6,7 +6,7 @@ import ./routing { Pair, Route }
 import ./runner { Finding }
 import ./topology { Topology }
 
-pub type Verdict = measured | failed | timed_out
+pub type Verdict = measured(Figure) | failed | timed_out
 
 // These leave out -0, which the report would print with its sign.
 pub type Figure = F64
@@ -21,28 +21,11 @@ pub data Entry {
   source: Text,
   destination: Text,
   result: Verdict,
-  mbits: Figure??,  // A null is some(none). It's none only in a line that lacks it.
   waited: Seconds,
   path: List<Text>,
-  nodes: List<Text>??,  // those that the path passes, with both ends. Older lines lack it.
+  nodes: List<Text>?,  // those that the path passes, with both ends. Older lines lack them.
   detail: Text,
   ended: time.Timestamp,
-}
-  where mbits is some(figure) and (figure is not none) == (result is :measured),
-    "mbits has to be a number if the result is measured, and otherwise null",
-    nodes is not some(none), "nodes has to be a list of names"
-
-Verdict is Json { timed_out as "timed-out" }
-Entry is Json { is_saved = true }
-
-// Returns the line, without its line end.
-pub fn Entry.line(self) -> Text { json.encode(self) }
-
-pub fn parse(line: [u8]) -> Entry { json.decode_strict<Entry>(line) }
-
-// A saved figure reads back exactly as it was measured, with its own pair and path.
-pub proof fn reads_back(entry: Entry) {
-  claim identical(parse(entry.line()), entry) catch _ { false }
 }
 
 // The line that's saved for a probe that has ended, which has the values in its row.
@@ -53,16 +36,16 @@ pub fn Entry.of(
   finding: Finding,
   now: Moment,
 ) -> Entry {
-  claim is_entry_for(result, network, pair, route) and result.nodes is some(some(_))
+  claim is_entry_for(result, network, pair, route) and result.nodes is not none
   claim if finding.outcome is :measured(_) {
     has_figure_of(result, finding.outcome)
   } else {
-    result.result is not :measured
+    result.result is not :measured(_)
   }
 
   :path(path) = route else panic("a probe that ran has a path")
   verdict: Verdict = match finding.outcome {
-    :measured(_) => :measured
+    :measured(throughput) => :measured(throughput)
     :failed(_) => :failed
     :timed_out => :timed_out
     :unreachable(_) => panic("an unreachable pair has no probe")
@@ -72,14 +55,9 @@ pub fn Entry.of(
     source: network.nodes[pair.source],
     destination: network.nodes[pair.destination],
     result: verdict,
-    mbits: if finding.outcome is :measured(throughput) {
-      some(some(throughput))
-    } else {
-      some(none)
-    },
     waited: rounded_seconds(finding.waited),
     path: path.map(link => copy network.links[link].name),
-    nodes: some(some(network.nodes_along(pair.source, path) else panic("a path's links join up"))),
+    nodes: some(network.nodes_along(pair.source, path) else panic("a path's links join up")),
     detail: if finding.outcome is :failed(failure) { failure.detail() } else { "" },
     ended: time.Timestamp.of(now.round_down(1s)),
   }
@@ -103,13 +81,82 @@ pub spec fn is_entry_for(entry: Entry, network: Topology, pair: Pair, route: Rou
     and every i, link in path {
       link < network.links.size and network.links[link].name == entry.path[i]
     }
-    and if entry.nodes is some(some(names)) { network.passes(pair.source, path, names) }
+    and if entry.nodes is some(names) { network.passes(pair.source, path, names) }
 }
 
 // Whether both say "measured", with exactly the same figure.
 pub spec fn has_figure_of(entry: Entry, outcome: Outcome) -> Bool {
-  entry.result is :measured
-    and entry.mbits is some(some(figure))
+  entry.result is :measured(figure)
     and outcome is :measured(throughput)
     and identical(F64(figure), F64(throughput))
+}
+
+// An entry as JSON has it. A field with two question marks is none if it's absent, and some(none)
+// if it's null. `mbits` has always been written, so it may be null but not absent. `nodes` came
+// later, so it may be absent but not null.
+data Fields {
+  source: Text,
+  destination: Text,
+  result: ResultWord,
+  mbits: Figure??,
+  waited: Seconds,
+  path: List<Text>,
+  nodes: List<Text>??,
+  detail: Text,
+  ended: time.Timestamp,
+}
+  where mbits is some(figure) and (figure is not none) == (result is :measured),
+    "mbits has to be a number if the result is measured, and otherwise null",
+    nodes is not some(none), "nodes has to be a list of names"
+
+type ResultWord = measured | failed | timed_out
+
+ResultWord is Json { timed_out as "timed-out" }
+Fields is Json { is_saved = true }
+
+// Returns the line, without its line end.
+pub fn Entry.line(self) -> Text {
+  (word, figure): (ResultWord, Figure?) = match @result {
+    :measured(mbits) => (:measured, some(mbits))
+    :failed => (:failed, none)
+    :timed_out => (:timed_out, none)
+  }
+
+  json.encode(Fields {
+    source: @source,
+    destination: @destination,
+    result: word,
+    mbits: some(figure),
+    waited: @waited,
+    path: @path,
+    nodes: if @nodes is some(names) { some(some(names)) } else { none },
+    detail: @detail,
+    ended: @ended,
+  })
+}
+
+pub fn parse(line: [u8]) -> Entry {
+  Fields { source, destination, result: word, mbits, waited, path, nodes, detail, ended } =
+    json.decode_strict<Fields>(line)
+  verdict: Verdict = match word {
+    :measured => :measured((mbits else none) else panic("a measured line has a figure"))
+    :failed => :failed
+    :timed_out => :timed_out
+  }
+
+  Entry {
+    source,
+    destination,
+    result: verdict,
+    waited,
+    path,
+    nodes: nodes else none,
+    detail,
+    ended,
+  }
+}
+
+// A saved figure reads back exactly as it was measured, with its own pair and path.
+pub proof fn reads_back(entry: Entry) {
+  claim identical(parse(entry.line()), entry) catch _ { false }
 }

@@ -8,18 +8,17 @@ test "an entry is written as README.md shows" {
   entry = Entry {
     source: "a",
     destination: "b",
-    result: :measured,
-    mbits: some(941.2),
+    result: :measured(941.2),
     waited: 1.5,
     path: ["a-up", "b-up"],
-    nodes: some(["a", "s1", "b"]),
+    nodes: ["a", "s1", "b"],
     detail: "",
     ended: time.Timestamp.parse("2027-01-07T10:30:00+01:00"),
   }
 
   expect entry.line() == sample
   expect Entry { ..entry, nodes: none }.line() == sample.replace(`"nodes":["a","s1","b"],`, "")
-  expect Entry { ..entry, result: :timed_out, mbits: some(none) }.line()
+  expect Entry { ..entry, result: :timed_out }.line()
     == sample.replace(`"measured","mbits":941.2`, `"timed-out","mbits":null`)
 }
 
@@ -68,7 +67,8 @@ test "any entry is one line, and reads back exactly" (drawn: DrawnEntry) {
 
 test "so does a figure at either end of the range, or one with every digit" {
   figure: Figure = each(0.0, 5e-324, 0.1 + 0.2, 1e21, F64.max_value())
-  expect parse(Entry { ..parse(sample), mbits: some(figure) }.line()).mbits == some(some(figure))
+  expect parse(Entry { ..parse(sample), result: :measured(figure) }.line()).result
+    == :measured(figure)
 }
 
 type Micros = Int where 0 <= it < 1000
