@@ -1,116 +1,64 @@
-// The lemmas behind the claims in routing.stet.
+// The lemmas, and the terms for them, that prove routing.stet's claims. None of this runs, and none
+// of it is a promise. The sections are in the order of the code that they serve.
 part of routing
 
-// Only a static route can keep traffic from a destination that some way leads to, around any
-// servers.
-proof fn connected_leg_gets_a_path(topology: Topology, leg: Leg, route: Route, way: [LinkId]) {
-  require is_leg_routed(topology, leg, route)
-  require is_way(topology, leg.source, way, leg.destination)
-  require every key, _ in topology.static_routes { key.1 != leg.destination }
-  claim route is :path(_)
+// --- For `join_legs` and `route_legs` ---
 
-  prove every costs: List<Int?> {
-    every next_links: List<LinkId?> {
-      if are_least_costs(topology, leg.destination, costs)
-          and is_routing(topology, leg.destination, costs, next_links) {
-        costs.get(leg.source) is some(some(cost))
-          and arrives(topology, next_links, leg.source, leg.destination, cost)
-      }
+spec fn is_sound(topology: Topology, leg: Leg, route: Route) -> Bool {
+  is_leg_routed(topology, leg, route)
+    and if route is :path(path) {
+      is_leg_path(topology.links, leg, path) and (leg.source != leg.destination or path.is_empty())
     }
-  } by {
-    start_has_a_cost(topology, leg.destination, costs, leg.source, way, leg.destination)
-    if costs.get(leg.source) is some(some(cost)) {
-      arrives_within_its_cost(topology, leg.destination, costs, next_links, leg.source, cost)
-    }
+}
+
+spec fn are_right_so_far(topology: Topology, legs: [Leg], routes: [Route?]) -> Bool {
+  every i, found in routes {
+    if found is some(route) { i < legs.size and is_sound(topology, legs[i], route) }
   }
 }
 
-// So a pair without `via` gets a path, if such a way joins its ends.
-pub proof fn connected_pair_gets_a_path(
-  topology: Topology,
-  pair: Pair,
-  route: Route,
-  way: [LinkId],
-) {
-  require pair.via is none, is_routed(topology, pair, route)
-  require is_way(topology, pair.source, way, pair.destination)
-  require every key, _ in topology.static_routes { key.1 != pair.destination }
-  claim route is :path(_)
-
-  connected_leg_gets_a_path(topology, pair.first_leg(), route, way)
-}
-
-// With `via`, and such a way for each leg, all that can go wrong is joining the two.
-pub proof fn connected_legs_both_arrive(
-  topology: Topology,
-  pair: Pair,
-  node: NodeId,
-  route: Route,
-  way_there: [LinkId],
-  way_on: [LinkId],
-) {
-  require pair.via == node, is_routed(topology, pair, route)
-  require is_way(topology, pair.source, way_there, node)
-  require is_way(topology, node, way_on, pair.destination)
-  require every key, _ in topology.static_routes { key.1 != node and key.1 != pair.destination }
-  claim route is :path(_) | :unreachable(:via_server(_) | :crosses_twice(_))
-
-  prove every first: Route {
-    if is_leg_routed(topology, pair.first_leg(), first) { first is :path(_) }
-  } by {
-    if is_leg_routed(topology, pair.first_leg(), first) {
-      connected_leg_gets_a_path(topology, pair.first_leg(), first, way_there)
-    }
-  }
-
-  prove every second: Route {
-    if is_leg_routed(topology, pair.second_leg(), second) { second is :path(_) }
-  } by {
-    if is_leg_routed(topology, pair.second_leg(), second) {
-      connected_leg_gets_a_path(topology, pair.second_leg(), second, way_on)
-    }
-  }
-}
-
-proof fn start_has_a_cost(
-  topology: Topology,
-  destination: NodeId,
-  costs: [Int?],
+// Links that lead to a node, and then links that lead on from it, join up too.
+proof fn leads_on(
+  links: [Link],
   start: Int,
-  way: [LinkId],
+  first: [LinkId],
+  node: Int,
+  second: [LinkId],
   end: Int,
 ) {
-  require every link in topology.links { is_no_shortcut(topology, destination, link, costs) }
-  require is_way(topology, start, way, end), costs.get(end) is some(some(_))
-  require way.is_empty() or may_enter(topology, destination, end)
-  claim costs.get(start) is some(some(_))
+  require leads_to(links, start, first, node), leads_to(links, node, second, end)
+  claim leads_to(links, start, first + second, end)
+  decreases second.size
 
-  if way.last() is some(id) and topology.links.get(id) is some(link) {
-    from = if end == link.b { link.a } else { link.b }
-    start_has_a_cost(topology, destination, costs, start, way[..way.size - 1], from)
+  if second.last() is some(id) and links.get(id) is some(link) {
+    earlier = second[..second.size - 1]
+    from = if end == link.b and leads_to(links, node, earlier, link.a) { link.a } else { link.b }
+    leads_on(links, start, first, node, earlier, from)
   }
 }
 
-// Each hop takes at least 1 off the cost that's left.
-proof fn arrives_within_its_cost(
+// Two ways make one, unless they meet at a server between its ends.
+proof fn way_goes_on(
   topology: Topology,
-  destination: NodeId,
-  costs: [Int?],
-  next_links: [LinkId?],
-  at: Int,
-  hops: Int,
+  start: Int,
+  first: [LinkId],
+  node: Int,
+  second: [LinkId],
+  end: Int,
 ) {
-  require are_least_costs(topology, destination, costs)
-  require is_routing(topology, destination, costs, next_links)
-  require every key, _ in topology.static_routes { key.1 != destination }
-  require costs.get(at) is some(some(cost)) and cost <= hops
-  claim arrives(topology, next_links, at, destination, hops)
-  decreases hops
+  require is_way(topology, start, first, node), is_way(topology, node, second, end)
+  require first.is_empty() or second.is_empty() or topology.is_server.get(node) != true
+  claim is_way(topology, start, first + second, end)
+  decreases second.size
 
-  if at != destination and next_node(topology.links, next_links, at) is some(next) {
-    arrives_within_its_cost(topology, destination, costs, next_links, next, hops - 1)
+  if second.last() is some(id) and topology.links.get(id) is some(link) {
+    earlier = second[..second.size - 1]
+    from = if end == link.b { link.a } else { link.b }
+    way_goes_on(topology, start, first, node, earlier, from)
   }
 }
+
+// --- For `links_by_node` and `core_edges` ---
 
 // Whether each node has just its own links.
 spec fn are_links_by_node(topology: Topology, links_at: [List<LinkId>]) -> Bool {
@@ -124,18 +72,6 @@ spec fn are_links_by_node(topology: Topology, links_at: [List<LinkId>]) -> Bool 
         and links_at[link.a].has(id)
         and links_at[link.b].has(id)
     }
-}
-
-// Whether the node isn't a server, and has two links or more.
-spec fn can_pass_on(topology: Topology, node: Int) -> Bool {
-  topology.is_server.get(node) == false and any i, first in topology.links {
-    (node == first.a or node == first.b)
-      and any j, second in topology.links { (node == second.a or node == second.b) and i != j }
-  }
-}
-
-spec fn is_core(topology: Topology, link: Link) -> Bool {
-  can_pass_on(topology, link.a) and can_pass_on(topology, link.b)
 }
 
 // Whether each edge runs along a link of the core, and each of those has an edge each way.
@@ -154,8 +90,35 @@ spec fn are_core_edges(topology: Topology, edges: [(Int, Int)], costs: [u32]) ->
     }
 }
 
+spec fn has_edge(edges: [(Int, Int)], costs: [u32], from: Int, to: Int, cost: Int) -> Bool {
+  any e, edge in edges {
+    edge.0 == from and edge.1 == to and e < costs.size and costs[e] == cost
+  }
+}
+
+spec fn is_core(topology: Topology, link: Link) -> Bool {
+  can_pass_on(topology, link.a) and can_pass_on(topology, link.b)
+}
+
+// Whether the node isn't a server, and has two links or more.
+spec fn can_pass_on(topology: Topology, node: Int) -> Bool {
+  topology.is_server.get(node) == false and any i, first in topology.links {
+    (node == first.a or node == first.b)
+      and any j, second in topology.links { (node == second.a or node == second.b) and i != j }
+  }
+}
+
 spec fn joins(link: Link, from: Int, to: Int) -> Bool {
   (from == link.a and to == link.b) or (from == link.b and to == link.a)
+}
+
+// --- For `group_by_last_hops` ---
+
+spec fn are_grouped(topology: Topology, groups: Map<List<Hop>, List<NodeId>>) -> Bool {
+  every hops, destinations in groups {
+    (every hop in hops { hop.from < topology.nodes.size })
+      and every destination in destinations { are_last_hops(topology, destination, hops) }
+  }
 }
 
 // Whether the hops are just the destination's links.
@@ -175,11 +138,7 @@ spec fn is_hop(link: Link, destination: NodeId, hop: Hop) -> Bool {
   hop.cost == link.cost and joins(link, hop.from, destination)
 }
 
-spec fn are_in_range(topology: Topology, costs: [Int?]) -> Bool {
-  costs.size == topology.nodes.size and every known in costs {
-    if known is some(cost) { 0 <= cost <= max_way_cost }
-  }
-}
+// --- For `switch_costs` ---
 
 // Whether `costs` solves Bellman's equations for the hops and the core.
 spec fn are_switch_costs(topology: Topology, hops: [Hop], costs: [Int?]) -> Bool {
@@ -200,6 +159,12 @@ spec fn are_switch_costs(topology: Topology, hops: [Hop], costs: [Int?]) -> Bool
     }
 }
 
+spec fn are_in_range(topology: Topology, costs: [Int?]) -> Bool {
+  costs.size == topology.nodes.size and every known in costs {
+    if known is some(cost) { 0 <= cost <= max_way_cost }
+  }
+}
+
 spec fn is_relaxed(costs: [Int?], from: Int, to: Int, cost: Int) -> Bool {
   if costs.get(to) is some(some(onward)) {
     costs.get(from) is some(some(whole)) and whole <= cost + onward
@@ -211,20 +176,81 @@ spec fn gives_cost(link: Link, costs: [Int?], node: Int) -> Bool {
   (node == link.a and a == link.cost + b) or (node == link.b and b == link.cost + a)
 }
 
-// The cost of the cheapest way from `at` that begins with this link, given the switches' costs.
-spec fn cost_by(
+// --- From the switches' costs to every node's ---
+
+// A switch's least cost by any link is the one that the search found. That's so even if the
+// destination is a switch too, since a way that goes on from it is never the cheapest.
+proof fn switch_costs_are_enough(
+  topology: Topology,
+  destination: NodeId,
+  hops: [Hop],
+  costs: [Int?],
+) {
+  require are_last_hops(topology, destination, hops), are_switch_costs(topology, hops, costs)
+  require every link in topology.links {
+    link.a < topology.nodes.size and link.b < topology.nodes.size
+  }
+
+  claim settle_routing(topology, destination, costs)
+
+  completion_is_least(topology, destination, costs, whole_costs(topology, destination, costs))
+}
+
+// Whether the switches' costs lead to the routing that README.md describes.
+spec fn settle_routing(topology: Topology, destination: NodeId, costs: [Int?]) -> Bool {
+  whole = whole_costs(topology, destination, costs)
+  next_links = whole_table(topology, destination, costs)
+  are_in_range(topology, costs)
+    and is_completion(topology, destination, costs, whole)
+    and are_least_costs(topology, destination, whole)
+    and is_routing(topology, destination, whole, next_links)
+    and is_table(topology.links, next_links)
+}
+
+// Whether each node's next link ends at that node.
+spec fn is_table(links: [Link], next_links: [LinkId?]) -> Bool {
+  every at, next in next_links {
+    if next is some(id) { id < links.size and links[id].touches(at) }
+  }
+}
+
+// Every node's cost and next link. The code never needs them all, but the claims speak of them.
+spec fn whole_costs(topology: Topology, destination: NodeId, costs: [Int?]) -> [Int?] {
+  range_list(0, topology.nodes.size).map(at => {
+    if at == destination {
+      some(0)
+    } else {
+      least_cost(topology, destination, costs, at, topology.links.size)
+    }
+  })
+}
+
+spec fn whole_table(topology: Topology, destination: NodeId, costs: [Int?]) -> [LinkId?] {
+  whole = whole_costs(topology, destination, costs)
+  range_list(0, topology.nodes.size).map(at => {
+    topology.static_routes.get((at, destination)) else topology.links.find_where(
+      link => begins_cheapest_way(topology, destination, link, whole, at)
+    )
+  })
+}
+
+// Whether `whole` has each node's least cost by any link, which for a switch is the one it had.
+spec fn is_completion(
   topology: Topology,
   destination: NodeId,
   costs: [Int?],
-  at: Int,
-  link: Link,
-) -> Int? {
-  next = if at == link.a { link.b } else { link.a }
-  if at != link.a and at != link.b { return none }
-  if next == destination { return link.cost }
-  if not can_pass_on(topology, next) { return none }
-  some(some(onward)) = costs.get(next) else return none
-  onward + link.cost
+  whole: [Int?],
+) -> Bool {
+  whole.size == topology.nodes.size
+    and costs.size == whole.size
+    and whole.get(destination) == some(some(0))
+    and (every link in topology.links { link.a < whole.size and link.b < whole.size })
+    and every at, known in whole {
+      if at != destination {
+        known == least_cost(topology, destination, costs, at, topology.links.size)
+          and if can_pass_on(topology, at) { known == costs[at] }
+      }
+    }
 }
 
 // The least of those for the first `among` links.
@@ -253,29 +279,33 @@ spec fn least_cost(
   if earlier is some(least) and least <= cost { earlier } else { cost }
 }
 
-// Every node's cost and next link. The code never needs them all, but the claims speak of them.
-spec fn whole_costs(topology: Topology, destination: NodeId, costs: [Int?]) -> [Int?] {
-  range_list(0, topology.nodes.size).map(at => {
-    if at == destination {
-      some(0)
-    } else {
-      least_cost(topology, destination, costs, at, topology.links.size)
-    }
-  })
+// The cost of the cheapest way from `at` that begins with this link, given the switches' costs.
+spec fn cost_by(
+  topology: Topology,
+  destination: NodeId,
+  costs: [Int?],
+  at: Int,
+  link: Link,
+) -> Int? {
+  next = if at == link.a { link.b } else { link.a }
+  if at != link.a and at != link.b { return none }
+  if next == destination { return link.cost }
+  if not can_pass_on(topology, next) { return none }
+  some(some(onward)) = costs.get(next) else return none
+  onward + link.cost
 }
 
-spec fn whole_table(topology: Topology, destination: NodeId, costs: [Int?]) -> [LinkId?] {
-  whole = whole_costs(topology, destination, costs)
-  range_list(0, topology.nodes.size).map(at => {
-    topology.static_routes.get((at, destination)) else topology.links.find_where(
-      link => begins_cheapest_way(topology, destination, link, whole, at)
-    )
-  })
+proof fn completion_is_least(
+  topology: Topology,
+  destination: NodeId,
+  costs: [Int?],
+  whole: [Int?],
+) {
+  require are_in_range(topology, costs), is_completion(topology, destination, costs, whole)
+  claim are_least_costs(topology, destination, whole)
 }
 
-spec fn is_part_of(chosen: Map<NodeId, LinkId?>, next_links: [LinkId?]) -> Bool {
-  every at, next in chosen { next_links.get(at) == some(next) }
-}
+// --- For `next_link` ---
 
 // Whether `best` is the least cost by any of these links, and the first of them in the file to give
 // it.
@@ -297,108 +327,6 @@ spec fn is_best(
         best is some((least, first)) and (least < cost or (least == cost and first <= id))
       }
     }
-}
-
-spec fn are_grouped(topology: Topology, groups: Map<List<Hop>, List<NodeId>>) -> Bool {
-  every hops, destinations in groups {
-    (every hop in hops { hop.from < topology.nodes.size })
-      and every destination in destinations { are_last_hops(topology, destination, hops) }
-  }
-}
-
-// Whether the switches' costs lead to the routing that README.md describes.
-spec fn settle_routing(topology: Topology, destination: NodeId, costs: [Int?]) -> Bool {
-  whole = whole_costs(topology, destination, costs)
-  next_links = whole_table(topology, destination, costs)
-  are_in_range(topology, costs)
-    and is_completion(topology, destination, costs, whole)
-    and are_least_costs(topology, destination, whole)
-    and is_routing(topology, destination, whole, next_links)
-    and is_table(topology.links, next_links)
-}
-
-// Whether `whole` has each node's least cost by any link, which for a switch is the one it had.
-spec fn is_completion(
-  topology: Topology,
-  destination: NodeId,
-  costs: [Int?],
-  whole: [Int?],
-) -> Bool {
-  whole.size == topology.nodes.size
-    and costs.size == whole.size
-    and whole.get(destination) == some(some(0))
-    and (every link in topology.links { link.a < whole.size and link.b < whole.size })
-    and every at, known in whole {
-      if at != destination {
-        known == least_cost(topology, destination, costs, at, topology.links.size)
-          and if can_pass_on(topology, at) { known == costs[at] }
-      }
-    }
-}
-
-// A switch's least cost by any link is the one that the search found. That's so even if the
-// destination is a switch too, since a way that goes on from it is never the cheapest.
-proof fn switch_costs_are_enough(
-  topology: Topology,
-  destination: NodeId,
-  hops: [Hop],
-  costs: [Int?],
-) {
-  require are_last_hops(topology, destination, hops), are_switch_costs(topology, hops, costs)
-  require every link in topology.links {
-    link.a < topology.nodes.size and link.b < topology.nodes.size
-  }
-
-  claim settle_routing(topology, destination, costs)
-
-  completion_is_least(topology, destination, costs, whole_costs(topology, destination, costs))
-}
-
-proof fn completion_is_least(
-  topology: Topology,
-  destination: NodeId,
-  costs: [Int?],
-  whole: [Int?],
-) {
-  require are_in_range(topology, costs), is_completion(topology, destination, costs, whole)
-  claim are_least_costs(topology, destination, whole)
-}
-
-// `cost_by` counts each link that traffic may take, unless it leads to a node that has no other.
-// The way on from there comes straight back.
-proof fn way_on_is_counted(
-  topology: Topology,
-  destination: NodeId,
-  costs: [Int?],
-  whole: [Int?],
-  id: Size,
-  at: Size,
-  next: Size,
-) {
-  require is_completion(topology, destination, costs, whole)
-  require id < topology.links.size, joins(topology.links[id], at, next)
-  claim if may_enter(topology, destination, next) and whole[next] is some(onward) {
-    cost_by(topology, destination, costs, at, topology.links[id])
-        == onward + topology.links[id].cost
-      or (whole[at] is some(cost) and onward == cost + topology.links[id].cost)
-  }
-}
-
-// The links that begin a node's cheapest ways are those by which it has its least cost.
-proof fn cheapest_links_agree(
-  topology: Topology,
-  destination: NodeId,
-  costs: [Int?],
-  whole: [Int?],
-  at: Size,
-) {
-  require is_completion(topology, destination, costs, whole), at < whole.size, at != destination
-  claim every id, link in topology.links {
-    begins_cheapest_way(topology, destination, link, whole, at)
-      == (whole[at] is not none and cost_by(topology, destination, costs, at, link) == whole[at])
-  } by {
-    way_on_is_counted(topology, destination, costs, whole, id, link.a, link.b)
-  }
 }
 
 // Only a node's own links have a cost from it, so the best of those is its choice.
@@ -425,10 +353,47 @@ proof fn best_is_chosen(
   prove if best is some((least, _)) { whole[at] == least } else { whole[at] is none }
 }
 
-spec fn has_edge(edges: [(Int, Int)], costs: [u32], from: Int, to: Int, cost: Int) -> Bool {
-  any e, edge in edges {
-    edge.0 == from and edge.1 == to and e < costs.size and costs[e] == cost
+// The links that begin a node's cheapest ways are those by which it has its least cost.
+proof fn cheapest_links_agree(
+  topology: Topology,
+  destination: NodeId,
+  costs: [Int?],
+  whole: [Int?],
+  at: Size,
+) {
+  require is_completion(topology, destination, costs, whole), at < whole.size, at != destination
+  claim every id, link in topology.links {
+    begins_cheapest_way(topology, destination, link, whole, at)
+      == (whole[at] is not none and cost_by(topology, destination, costs, at, link) == whole[at])
+  } by {
+    way_on_is_counted(topology, destination, costs, whole, id, link.a, link.b)
   }
+}
+
+// `cost_by` counts each link that traffic may take, unless it leads to a node that has no other.
+// The way on from there comes straight back.
+proof fn way_on_is_counted(
+  topology: Topology,
+  destination: NodeId,
+  costs: [Int?],
+  whole: [Int?],
+  id: Size,
+  at: Size,
+  next: Size,
+) {
+  require is_completion(topology, destination, costs, whole)
+  require id < topology.links.size, joins(topology.links[id], at, next)
+  claim if may_enter(topology, destination, next) and whole[next] is some(onward) {
+    cost_by(topology, destination, costs, at, topology.links[id])
+        == onward + topology.links[id].cost
+      or (whole[at] is some(cost) and onward == cost + topology.links[id].cost)
+  }
+}
+
+// --- For `follow` ---
+
+spec fn is_part_of(chosen: Map<NodeId, LinkId?>, next_links: [LinkId?]) -> Bool {
+  every at, next in chosen { next_links.get(at) == some(next) }
 }
 
 spec fn stays_in(
@@ -441,19 +406,6 @@ spec fn stays_in(
   if next_node(topology.links, next_links, node) is some(next)
       and may_enter(topology, destination, next) {
     nodes.has(next)
-  }
-}
-
-spec fn is_sound(topology: Topology, leg: Leg, route: Route) -> Bool {
-  is_leg_routed(topology, leg, route)
-    and if route is :path(path) {
-      is_leg_path(topology.links, leg, path) and (leg.source != leg.destination or path.is_empty())
-    }
-}
-
-spec fn are_right_so_far(topology: Topology, legs: [Leg], routes: [Route?]) -> Bool {
-  every i, found in routes {
-    if found is some(route) { i < legs.size and is_sound(topology, legs[i], route) }
   }
 }
 
@@ -499,43 +451,68 @@ proof fn stays_trapped(
   }
 }
 
-// Links that lead to a node, and then links that lead on from it, join up too.
-proof fn leads_on(
-  links: [Link],
-  start: Int,
-  first: [LinkId],
-  node: Int,
-  second: [LinkId],
-  end: Int,
-) {
-  require leads_to(links, start, first, node), leads_to(links, node, second, end)
-  claim leads_to(links, start, first + second, end)
-  decreases second.size
+// --- For the two proofs in routing_spec.stet ---
 
-  if second.last() is some(id) and links.get(id) is some(link) {
-    earlier = second[..second.size - 1]
-    from = if end == link.b and leads_to(links, node, earlier, link.a) { link.a } else { link.b }
-    leads_on(links, start, first, node, earlier, from)
+// Only a static route can keep traffic from a destination that some way leads to, around any
+// servers.
+proof fn connected_leg_gets_a_path(topology: Topology, leg: Leg, route: Route, way: [LinkId]) {
+  require is_leg_routed(topology, leg, route)
+  require is_way(topology, leg.source, way, leg.destination)
+  require every key, _ in topology.static_routes { key.1 != leg.destination }
+  claim route is :path(_)
+
+  prove every costs: List<Int?> {
+    every next_links: List<LinkId?> {
+      if are_least_costs(topology, leg.destination, costs)
+          and is_routing(topology, leg.destination, costs, next_links) {
+        costs.get(leg.source) is some(some(cost))
+          and arrives(topology, next_links, leg.source, leg.destination, cost)
+      }
+    }
+  } by {
+    start_has_a_cost(topology, leg.destination, costs, leg.source, way, leg.destination)
+    if costs.get(leg.source) is some(some(cost)) {
+      arrives_within_its_cost(topology, leg.destination, costs, next_links, leg.source, cost)
+    }
   }
 }
 
-// Two ways make one, unless they meet at a server between its ends.
-proof fn way_goes_on(
+proof fn start_has_a_cost(
   topology: Topology,
+  destination: NodeId,
+  costs: [Int?],
   start: Int,
-  first: [LinkId],
-  node: Int,
-  second: [LinkId],
+  way: [LinkId],
   end: Int,
 ) {
-  require is_way(topology, start, first, node), is_way(topology, node, second, end)
-  require first.is_empty() or second.is_empty() or topology.is_server.get(node) != true
-  claim is_way(topology, start, first + second, end)
-  decreases second.size
+  require every link in topology.links { is_no_shortcut(topology, destination, link, costs) }
+  require is_way(topology, start, way, end), costs.get(end) is some(some(_))
+  require way.is_empty() or may_enter(topology, destination, end)
+  claim costs.get(start) is some(some(_))
 
-  if second.last() is some(id) and topology.links.get(id) is some(link) {
-    earlier = second[..second.size - 1]
+  if way.last() is some(id) and topology.links.get(id) is some(link) {
     from = if end == link.b { link.a } else { link.b }
-    way_goes_on(topology, start, first, node, earlier, from)
+    start_has_a_cost(topology, destination, costs, start, way[..way.size - 1], from)
+  }
+}
+
+// Each hop takes at least 1 off the cost that's left.
+proof fn arrives_within_its_cost(
+  topology: Topology,
+  destination: NodeId,
+  costs: [Int?],
+  next_links: [LinkId?],
+  at: Int,
+  hops: Int,
+) {
+  require are_least_costs(topology, destination, costs)
+  require is_routing(topology, destination, costs, next_links)
+  require every key, _ in topology.static_routes { key.1 != destination }
+  require costs.get(at) is some(some(cost)) and cost <= hops
+  claim arrives(topology, next_links, at, destination, hops)
+  decreases hops
+
+  if at != destination and next_node(topology.links, next_links, at) is some(next) {
+    arrives_within_its_cost(topology, destination, costs, next_links, next, hops - 1)
   }
 }
