@@ -99,17 +99,17 @@ fn route_legs(topology: Topology, legs: [Leg]) -> List<Route> {
   for hops, destinations in alike {
     invariant routes.size == legs.size and are_right_so_far(topology, legs, routes)
 
-    costs = switch_costs(topology, core, hops)
+    switch_costs = search_core(topology, core, hops)
     for destination in destinations {
       invariant routes.size == legs.size and are_right_so_far(topology, legs, routes)
 
-      proof switch_costs_are_enough(topology, destination, hops, costs)
+      proof switch_costs_are_enough(topology, destination, hops, switch_costs)
       var chosen = Map<NodeId, LinkId?>()
       for i in legs_to[destination] {
         invariant routes.size == legs.size and are_right_so_far(topology, legs, routes)
-        invariant is_part_of(chosen, whole_table(topology, destination, costs))
+        invariant is_part_of(chosen, all_next_links(topology, destination, switch_costs))
 
-        route = follow(topology, links_at, costs, edit chosen, legs[i])
+        route = follow(topology, links_at, switch_costs, edit chosen, legs[i])
         prove legs[i].destination == destination
         prove is_leg_routed(topology, legs[i], route)
         routes[i] = route
@@ -149,25 +149,25 @@ fn is_switch(topology: Topology, links_at: [List<LinkId>], node: NodeId) -> Bool
 }
 
 // The links between switches, as an edge each way.
-data Core { edges: List<(Int, Int)>, costs: List<u32> }
+data Core { edges: List<(Int, Int)>, edge_costs: List<u32> }
 
 fn core_edges(topology: Topology, links_at: [List<LinkId>]) -> Core {
   proved require are_links_by_node(topology, links_at)
-  claim are_core_edges(topology, result.edges, result.costs)
+  claim are_core_edges(topology, result.edges, result.edge_costs)
 
-  var edges = List<(Int, Int)>(), costs = List<u32>()
+  var edges = List<(Int, Int)>(), edge_costs = List<u32>()
   for link in topology.links {
     if not (is_switch(topology, links_at, link.a) and is_switch(topology, links_at, link.b)) {
       continue
     }
 
     edges.push((link.a, link.b))
-    costs.push(link.cost)
+    edge_costs.push(link.cost)
     edges.push((link.b, link.a))
-    costs.push(link.cost)
+    edge_costs.push(link.cost)
   }
 
-  Core { edges, costs }
+  Core { edges, edge_costs }
 }
 
 // One of a destination's links, by the node at its other end.
@@ -201,30 +201,33 @@ fn last_hops(topology: Topology, links_at: [List<LinkId>], destination: NodeId) 
   })
 }
 
-// Returns the cost of each switch's cheapest way across the core and then over one of the hops, if
-// it has one. The other nodes' entries aren't to be used.
-fn switch_costs(topology: Topology, core: Core, hops: [Hop]) -> List<Int?> {
-  proved require are_core_edges(topology, core.edges, core.costs)
+// The cost of each switch's cheapest way to a destination, if it has one. The other nodes' entries
+// aren't to be used.
+data SwitchCosts { by_node: List<Int?> }
+
+// Finds the cheapest ways that cross the core, and then one of the hops.
+fn search_core(topology: Topology, core: Core, hops: [Hop]) -> SwitchCosts {
+  proved require are_core_edges(topology, core.edges, core.edge_costs)
   proved require every hop in hops { hop.from < topology.nodes.size }
   claim are_switch_costs(topology, hops, result)
 
   // The search spreads out from an extra node, which stands for the destination.
   start = topology.nodes.size
   edges = core.edges + hops.map(hop => (Int(start), Int(hop.from)))
-  edge_costs = core.costs + hops.map(hop => u32(hop.cost))
+  edge_costs = core.edge_costs + hops.map(hop => u32(hop.cost))
   network =
     graph.Network.from_edges(start + 1, edges) else panic("a topology's links join its own nodes")
 
   // allow(slow-guard): the list of starts has one item.
   cheapest = network.shortest_paths([start], edge_costs)
-  costs = List.filled_by(topology.nodes.size, node => cheapest.cost(node))
+  by_node = List.filled_by(topology.nodes.size, node => cheapest.cost(node))
 
   // The library's claims leave out that its sums stay in range, so the proof needs this test.
-  if costs.any(known => known is some(cost) and not 0 <= cost <= max_way_cost) {
+  if by_node.any(known => known is some(cost) and not 0 <= cost <= max_way_cost) {
     panic("a cheapest way crosses no link twice")
   }
 
-  costs
+  SwitchCosts { by_node }
 }
 
 // Returns the link on which a node sends traffic for `destination`: its static route if it has one,
@@ -233,23 +236,23 @@ fn next_link(
   topology: Topology,
   links_at: [List<LinkId>],
   destination: NodeId,
-  costs: [Int?],
+  switch_costs: SwitchCosts,
   at: NodeId,
 ) -> LinkId? {
   proved require are_links_by_node(topology, links_at)
-  proved require settle_routing(topology, destination, costs), at != destination
-  claim whole_table(topology, destination, costs).get(at) == some(result)
+  proved require are_enough_for_routing(topology, destination, switch_costs), at != destination
+  claim all_next_links(topology, destination, switch_costs).get(at) == some(result)
 
   own_links = links_at[at]
   if topology.static_route(at, destination) is some(fixed) { return fixed }
   var best: (Int, LinkId)? = none
   for count, id in own_links {
-    invariant is_best(topology, destination, costs, at, best, among: own_links[..count])
+    invariant is_best(topology, destination, switch_costs, at, best, among: own_links[..count])
 
     link = topology.links[id]
     next = link.other_end(at)
     if next != destination and not is_switch(topology, links_at, next) { continue }
-    onward = if next == destination { 0 } else { costs[next] else continue }
+    onward = if next == destination { 0 } else { switch_costs.by_node[next] else continue }
     cost = onward + link.cost
     if best is some((least, first)) and (least < cost or (least == cost and first < id)) {
       continue
@@ -258,7 +261,7 @@ fn next_link(
     best = (cost, id)
   }
 
-  proof best_is_chosen(topology, destination, costs, at, best, own_links)
+  proof best_is_chosen(topology, destination, switch_costs, at, best, own_links)
   best.map(((_, id)) => id)
 }
 
@@ -267,19 +270,19 @@ fn next_link(
 fn follow(
   topology: Topology,
   links_at: [List<LinkId>],
-  costs: [Int?],
+  switch_costs: SwitchCosts,
   edit chosen: Map<NodeId, LinkId?>,
   leg: Leg,
 ) -> Route {
   proved require are_links_by_node(topology, links_at)
-  proved require settle_routing(topology, leg.destination, costs)
-  proved require is_part_of(chosen, whole_table(topology, leg.destination, costs))
-  claim is_part_of(chosen, whole_table(topology, leg.destination, costs))
+  proved require are_enough_for_routing(topology, leg.destination, switch_costs)
+  proved require is_part_of(chosen, all_next_links(topology, leg.destination, switch_costs))
+  claim is_part_of(chosen, all_next_links(topology, leg.destination, switch_costs))
   claim if result is :path(path) { is_leg_path(topology.links, leg, path) }
-  claim follows(topology, whole_table(topology, leg.destination, costs), leg, result)
+  claim follows(topology, all_next_links(topology, leg.destination, switch_costs), leg, result)
   claim if leg.source == leg.destination { result is :path(path) and path.is_empty() }
 
-  spec next_links = whole_table(topology, leg.destination, costs)
+  spec next_links = all_next_links(topology, leg.destination, switch_costs)
   links = topology.links
   var path = List<LinkId>(), at = leg.source, visited = Set.of([leg.source])
   while at != leg.destination {
@@ -300,7 +303,7 @@ fn follow(
     }
 
     if not chosen.has(at) {
-      chosen[at] = next_link(topology, links_at, leg.destination, costs, at)
+      chosen[at] = next_link(topology, links_at, leg.destination, switch_costs, at)
     }
 
     id = chosen[at] else {

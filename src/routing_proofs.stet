@@ -75,24 +75,24 @@ spec fn are_links_by_node(topology: Topology, links_at: [List<LinkId>]) -> Bool 
 }
 
 // Whether each edge runs along a link of the core, and each of those has an edge each way.
-spec fn are_core_edges(topology: Topology, edges: [(Int, Int)], costs: [u32]) -> Bool {
-  costs.size == edges.size
+spec fn are_core_edges(topology: Topology, edges: [(Int, Int)], edge_costs: [u32]) -> Bool {
+  edge_costs.size == edges.size
     and (every e, edge in edges {
       any link in topology.links {
-        is_core(topology, link) and costs[e] == link.cost and joins(link, edge.0, edge.1)
+        is_core(topology, link) and edge_costs[e] == link.cost and joins(link, edge.0, edge.1)
       }
     })
     and every link in topology.links {
       if is_core(topology, link) {
-        has_edge(edges, costs, link.a, link.b, link.cost)
-          and has_edge(edges, costs, link.b, link.a, link.cost)
+        has_edge(edges, edge_costs, link.a, link.b, link.cost)
+          and has_edge(edges, edge_costs, link.b, link.a, link.cost)
       }
     }
 }
 
-spec fn has_edge(edges: [(Int, Int)], costs: [u32], from: Int, to: Int, cost: Int) -> Bool {
+spec fn has_edge(edges: [(Int, Int)], edge_costs: [u32], from: Int, to: Int, cost: Int) -> Bool {
   any e, edge in edges {
-    edge.0 == from and edge.1 == to and e < costs.size and costs[e] == cost
+    edge.0 == from and edge.1 == to and e < edge_costs.size and edge_costs[e] == cost
   }
 }
 
@@ -138,41 +138,44 @@ spec fn is_hop(link: Link, destination: NodeId, hop: Hop) -> Bool {
   hop.cost == link.cost and joins(link, hop.from, destination)
 }
 
-// --- For `switch_costs` ---
+// --- For `search_core` ---
 
-// Whether `costs` solves Bellman's equations for the hops and the core.
-spec fn are_switch_costs(topology: Topology, hops: [Hop], costs: [Int?]) -> Bool {
-  are_in_range(topology, costs)
-    and (every hop in hops { costs.get(hop.from) is some(some(cost)) and cost <= hop.cost })
+// Whether `switch_costs` solves Bellman's equations for the hops and the core.
+spec fn are_switch_costs(topology: Topology, hops: [Hop], switch_costs: SwitchCosts) -> Bool {
+  are_in_range(topology, switch_costs)
+    and (every hop in hops {
+      switch_costs.by_node.get(hop.from) is some(some(cost)) and cost <= hop.cost
+    })
     and (every link in topology.links {
       if is_core(topology, link) {
-        is_relaxed(costs, link.a, link.b, link.cost)
-          and is_relaxed(costs, link.b, link.a, link.cost)
+        is_relaxed(switch_costs, link.a, link.b, link.cost)
+          and is_relaxed(switch_costs, link.b, link.a, link.cost)
       }
     })
-    and every node, known in costs {
+    and every node, known in switch_costs.by_node {
       if known is some(cost) {
         (any hop in hops { hop.from == node and hop.cost == cost }) or any link in topology.links {
-          is_core(topology, link) and gives_cost(link, costs, node)
+          is_core(topology, link) and gives_cost(link, switch_costs, node)
         }
       }
     }
 }
 
-spec fn are_in_range(topology: Topology, costs: [Int?]) -> Bool {
-  costs.size == topology.nodes.size and every known in costs {
+spec fn are_in_range(topology: Topology, switch_costs: SwitchCosts) -> Bool {
+  switch_costs.by_node.size == topology.nodes.size and every known in switch_costs.by_node {
     if known is some(cost) { 0 <= cost <= max_way_cost }
   }
 }
 
-spec fn is_relaxed(costs: [Int?], from: Int, to: Int, cost: Int) -> Bool {
-  if costs.get(to) is some(some(onward)) {
-    costs.get(from) is some(some(whole)) and whole <= cost + onward
+spec fn is_relaxed(switch_costs: SwitchCosts, from: Int, to: Int, cost: Int) -> Bool {
+  if switch_costs.by_node.get(to) is some(some(onward)) {
+    switch_costs.by_node.get(from) is some(some(total)) and total <= cost + onward
   }
 }
 
-spec fn gives_cost(link: Link, costs: [Int?], node: Int) -> Bool {
-  (some(some(a)), some(some(b))) = (costs.get(link.a), costs.get(link.b)) else return false
+spec fn gives_cost(link: Link, switch_costs: SwitchCosts, node: Int) -> Bool {
+  (some(some(a)), some(some(b))) =
+    (switch_costs.by_node.get(link.a), switch_costs.by_node.get(link.b)) else return false
   (node == link.a and a == link.cost + b) or (node == link.b and b == link.cost + a)
 }
 
@@ -184,26 +187,35 @@ proof fn switch_costs_are_enough(
   topology: Topology,
   destination: NodeId,
   hops: [Hop],
-  costs: [Int?],
+  switch_costs: SwitchCosts,
 ) {
-  require are_last_hops(topology, destination, hops), are_switch_costs(topology, hops, costs)
+  require are_last_hops(topology, destination, hops), are_switch_costs(topology, hops, switch_costs)
   require every link in topology.links {
     link.a < topology.nodes.size and link.b < topology.nodes.size
   }
 
-  claim settle_routing(topology, destination, costs)
+  claim are_enough_for_routing(topology, destination, switch_costs)
 
-  completion_is_least(topology, destination, costs, whole_costs(topology, destination, costs))
+  completion_is_least(
+    topology,
+    destination,
+    switch_costs,
+    all_node_costs(topology, destination, switch_costs),
+  )
 }
 
 // Whether the switches' costs lead to the routing that README.md describes.
-spec fn settle_routing(topology: Topology, destination: NodeId, costs: [Int?]) -> Bool {
-  whole = whole_costs(topology, destination, costs)
-  next_links = whole_table(topology, destination, costs)
-  are_in_range(topology, costs)
-    and is_completion(topology, destination, costs, whole)
-    and are_least_costs(topology, destination, whole)
-    and is_routing(topology, destination, whole, next_links)
+spec fn are_enough_for_routing(
+  topology: Topology,
+  destination: NodeId,
+  switch_costs: SwitchCosts,
+) -> Bool {
+  node_costs = all_node_costs(topology, destination, switch_costs)
+  next_links = all_next_links(topology, destination, switch_costs)
+  are_in_range(topology, switch_costs)
+    and is_completion(topology, destination, switch_costs, node_costs)
+    and are_least_costs(topology, destination, node_costs)
+    and is_routing(topology, destination, node_costs, next_links)
     and is_table(topology.links, next_links)
 }
 
@@ -215,67 +227,77 @@ spec fn is_table(links: [Link], next_links: [LinkId?]) -> Bool {
 }
 
 // Every node's cost and next link. The code never needs them all, but the claims speak of them.
-spec fn whole_costs(topology: Topology, destination: NodeId, costs: [Int?]) -> [Int?] {
+spec fn all_node_costs(
+  topology: Topology,
+  destination: NodeId,
+  switch_costs: SwitchCosts,
+) -> [Int?] {
   range_list(0, topology.nodes.size).map(at => {
     if at == destination {
       some(0)
     } else {
-      least_cost(topology, destination, costs, at, topology.links.size)
+      least_cost(topology, destination, switch_costs, at, topology.links.size)
     }
   })
 }
 
-spec fn whole_table(topology: Topology, destination: NodeId, costs: [Int?]) -> [LinkId?] {
-  whole = whole_costs(topology, destination, costs)
+spec fn all_next_links(
+  topology: Topology,
+  destination: NodeId,
+  switch_costs: SwitchCosts,
+) -> [LinkId?] {
+  node_costs = all_node_costs(topology, destination, switch_costs)
   range_list(0, topology.nodes.size).map(at => {
     topology.static_routes.get((at, destination)) else topology.links.find_where(
-      link => begins_cheapest_way(topology, destination, link, whole, at)
+      link => begins_cheapest_way(topology, destination, link, node_costs, at)
     )
   })
 }
 
-// Whether `whole` has each node's least cost by any link, which for a switch is the one it had.
+// Whether each node has its least cost by any link, which for a switch is the one that it had.
 spec fn is_completion(
   topology: Topology,
   destination: NodeId,
-  costs: [Int?],
-  whole: [Int?],
+  switch_costs: SwitchCosts,
+  node_costs: [Int?],
 ) -> Bool {
-  whole.size == topology.nodes.size
-    and costs.size == whole.size
-    and whole.get(destination) == some(some(0))
-    and (every link in topology.links { link.a < whole.size and link.b < whole.size })
-    and every at, known in whole {
+  node_costs.size == topology.nodes.size
+    and switch_costs.by_node.size == node_costs.size
+    and node_costs.get(destination) == some(some(0))
+    and (every link in topology.links { link.a < node_costs.size and link.b < node_costs.size })
+    and every at, known in node_costs {
       if at != destination {
-        known == least_cost(topology, destination, costs, at, topology.links.size)
-          and if can_pass_on(topology, at) { known == costs[at] }
+        known == least_cost(topology, destination, switch_costs, at, topology.links.size)
+          and if can_pass_on(topology, at) { known == switch_costs.by_node[at] }
       }
     }
 }
 
-// The least of those for the first `among` links.
+// The least that `cost_by` gives for any of the first `among` links.
 spec fn least_cost(
   topology: Topology,
   destination: NodeId,
-  costs: [Int?],
+  switch_costs: SwitchCosts,
   at: Int,
   among: Int,
 ) -> Int? {
   decreases among
   claim every id, link in topology.links {
-    if id < among and cost_by(topology, destination, costs, at, link) is some(cost) {
+    if id < among and cost_by(topology, destination, switch_costs, at, link) is some(cost) {
       result is some(least) and least <= cost
     }
   }
 
   claim if result is not none {
-    any link in topology.links { cost_by(topology, destination, costs, at, link) == result }
+    any link in topology.links {
+      cost_by(topology, destination, switch_costs, at, link) == result
+    }
   }
 
   if among <= 0 { return none }
-  earlier = least_cost(topology, destination, costs, at, among - 1)
+  earlier = least_cost(topology, destination, switch_costs, at, among - 1)
   link = topology.links.get(among - 1) else return earlier
-  cost = cost_by(topology, destination, costs, at, link) else return earlier
+  cost = cost_by(topology, destination, switch_costs, at, link) else return earlier
   if earlier is some(least) and least <= cost { earlier } else { cost }
 }
 
@@ -283,7 +305,7 @@ spec fn least_cost(
 spec fn cost_by(
   topology: Topology,
   destination: NodeId,
-  costs: [Int?],
+  switch_costs: SwitchCosts,
   at: Int,
   link: Link,
 ) -> Int? {
@@ -291,18 +313,19 @@ spec fn cost_by(
   if at != link.a and at != link.b { return none }
   if next == destination { return link.cost }
   if not can_pass_on(topology, next) { return none }
-  some(some(onward)) = costs.get(next) else return none
+  some(some(onward)) = switch_costs.by_node.get(next) else return none
   onward + link.cost
 }
 
 proof fn completion_is_least(
   topology: Topology,
   destination: NodeId,
-  costs: [Int?],
-  whole: [Int?],
+  switch_costs: SwitchCosts,
+  node_costs: [Int?],
 ) {
-  require are_in_range(topology, costs), is_completion(topology, destination, costs, whole)
-  claim are_least_costs(topology, destination, whole)
+  require are_in_range(topology, switch_costs),
+    is_completion(topology, destination, switch_costs, node_costs)
+  claim are_least_costs(topology, destination, node_costs)
 }
 
 // --- For `next_link` ---
@@ -312,18 +335,18 @@ proof fn completion_is_least(
 spec fn is_best(
   topology: Topology,
   destination: NodeId,
-  costs: [Int?],
+  switch_costs: SwitchCosts,
   at: Int,
   best: (Int, LinkId)?,
   among: [LinkId],
 ) -> Bool {
   (if best is some((least, first)) {
     topology.links.get(first) is some(link)
-      and cost_by(topology, destination, costs, at, link) == least
+      and cost_by(topology, destination, switch_costs, at, link) == least
   })
     and every id in among {
       if topology.links.get(id) is some(link)
-          and cost_by(topology, destination, costs, at, link) is some(cost) {
+          and cost_by(topology, destination, switch_costs, at, link) is some(cost) {
         best is some((least, first)) and (least < cost or (least == cost and first <= id))
       }
     }
@@ -333,40 +356,45 @@ spec fn is_best(
 proof fn best_is_chosen(
   topology: Topology,
   destination: NodeId,
-  costs: [Int?],
+  switch_costs: SwitchCosts,
   at: NodeId,
   best: (Int, LinkId)?,
   own_links: [LinkId],
 ) {
-  require settle_routing(topology, destination, costs), at < costs.size, at != destination
+  require are_enough_for_routing(topology, destination, switch_costs),
+    at < switch_costs.by_node.size,
+    at != destination
   require not topology.static_routes.has((at, destination))
   require every id, link in topology.links {
     if link.touches(at) { own_links.has(id) }
   }
 
-  require is_best(topology, destination, costs, at, best, among: own_links)
-  claim whole_table(topology, destination, costs).get(at) is some(next)
+  require is_best(topology, destination, switch_costs, at, best, among: own_links)
+  claim all_next_links(topology, destination, switch_costs).get(at) is some(next)
     and if best is some((_, id)) { next == id } else { next is none }
 
-  whole = whole_costs(topology, destination, costs)
-  cheapest_links_agree(topology, destination, costs, whole, at)
-  prove if best is some((least, _)) { whole[at] == least } else { whole[at] is none }
+  node_costs = all_node_costs(topology, destination, switch_costs)
+  cheapest_links_agree(topology, destination, switch_costs, node_costs, at)
+  prove if best is some((least, _)) { node_costs[at] == least } else { node_costs[at] is none }
 }
 
 // The links that begin a node's cheapest ways are those by which it has its least cost.
 proof fn cheapest_links_agree(
   topology: Topology,
   destination: NodeId,
-  costs: [Int?],
-  whole: [Int?],
+  switch_costs: SwitchCosts,
+  node_costs: [Int?],
   at: Size,
 ) {
-  require is_completion(topology, destination, costs, whole), at < whole.size, at != destination
+  require is_completion(topology, destination, switch_costs, node_costs),
+    at < node_costs.size,
+    at != destination
   claim every id, link in topology.links {
-    begins_cheapest_way(topology, destination, link, whole, at)
-      == (whole[at] is not none and cost_by(topology, destination, costs, at, link) == whole[at])
+    begins_cheapest_way(topology, destination, link, node_costs, at)
+      == (node_costs[at] is not none
+        and cost_by(topology, destination, switch_costs, at, link) == node_costs[at])
   } by {
-    way_on_is_counted(topology, destination, costs, whole, id, link.a, link.b)
+    way_on_is_counted(topology, destination, switch_costs, node_costs, id, link.a, link.b)
   }
 }
 
@@ -375,18 +403,18 @@ proof fn cheapest_links_agree(
 proof fn way_on_is_counted(
   topology: Topology,
   destination: NodeId,
-  costs: [Int?],
-  whole: [Int?],
+  switch_costs: SwitchCosts,
+  node_costs: [Int?],
   id: Size,
   at: Size,
   next: Size,
 ) {
-  require is_completion(topology, destination, costs, whole)
+  require is_completion(topology, destination, switch_costs, node_costs)
   require id < topology.links.size, joins(topology.links[id], at, next)
-  claim if may_enter(topology, destination, next) and whole[next] is some(onward) {
-    cost_by(topology, destination, costs, at, topology.links[id])
+  claim if may_enter(topology, destination, next) and node_costs[next] is some(onward) {
+    cost_by(topology, destination, switch_costs, at, topology.links[id])
         == onward + topology.links[id].cost
-      or (whole[at] is some(cost) and onward == cost + topology.links[id].cost)
+      or (node_costs[at] is some(cost) and onward == cost + topology.links[id].cost)
   }
 }
 
@@ -461,18 +489,18 @@ proof fn connected_leg_gets_a_path(topology: Topology, leg: Leg, route: Route, w
   require every key, _ in topology.static_routes { key.1 != leg.destination }
   claim route is :path(_)
 
-  prove every costs: List<Int?> {
+  prove every node_costs: List<Int?> {
     every next_links: List<LinkId?> {
-      if are_least_costs(topology, leg.destination, costs)
-          and is_routing(topology, leg.destination, costs, next_links) {
-        costs.get(leg.source) is some(some(cost))
+      if are_least_costs(topology, leg.destination, node_costs)
+          and is_routing(topology, leg.destination, node_costs, next_links) {
+        node_costs.get(leg.source) is some(some(cost))
           and arrives(topology, next_links, leg.source, leg.destination, cost)
       }
     }
   } by {
-    start_has_a_cost(topology, leg.destination, costs, leg.source, way, leg.destination)
-    if costs.get(leg.source) is some(some(cost)) {
-      arrives_within_its_cost(topology, leg.destination, costs, next_links, leg.source, cost)
+    start_has_a_cost(topology, leg.destination, node_costs, leg.source, way, leg.destination)
+    if node_costs.get(leg.source) is some(some(cost)) {
+      arrives_within_its_cost(topology, leg.destination, node_costs, next_links, leg.source, cost)
     }
   }
 }
@@ -480,19 +508,19 @@ proof fn connected_leg_gets_a_path(topology: Topology, leg: Leg, route: Route, w
 proof fn start_has_a_cost(
   topology: Topology,
   destination: NodeId,
-  costs: [Int?],
+  node_costs: [Int?],
   start: Int,
   way: [LinkId],
   end: Int,
 ) {
-  require every link in topology.links { is_no_shortcut(topology, destination, link, costs) }
-  require is_way(topology, start, way, end), costs.get(end) is some(some(_))
+  require every link in topology.links { is_no_shortcut(topology, destination, link, node_costs) }
+  require is_way(topology, start, way, end), node_costs.get(end) is some(some(_))
   require way.is_empty() or may_enter(topology, destination, end)
-  claim costs.get(start) is some(some(_))
+  claim node_costs.get(start) is some(some(_))
 
   if way.last() is some(id) and topology.links.get(id) is some(link) {
     from = if end == link.b { link.a } else { link.b }
-    start_has_a_cost(topology, destination, costs, start, way[..way.size - 1], from)
+    start_has_a_cost(topology, destination, node_costs, start, way[..way.size - 1], from)
   }
 }
 
@@ -500,19 +528,19 @@ proof fn start_has_a_cost(
 proof fn arrives_within_its_cost(
   topology: Topology,
   destination: NodeId,
-  costs: [Int?],
+  node_costs: [Int?],
   next_links: [LinkId?],
   at: Int,
   hops: Int,
 ) {
-  require are_least_costs(topology, destination, costs)
-  require is_routing(topology, destination, costs, next_links)
+  require are_least_costs(topology, destination, node_costs)
+  require is_routing(topology, destination, node_costs, next_links)
   require every key, _ in topology.static_routes { key.1 != destination }
-  require costs.get(at) is some(some(cost)) and cost <= hops
+  require node_costs.get(at) is some(some(cost)) and cost <= hops
   claim arrives(topology, next_links, at, destination, hops)
   decreases hops
 
   if at != destination and next_node(topology.links, next_links, at) is some(next) {
-    arrives_within_its_cost(topology, destination, costs, next_links, next, hops - 1)
+    arrives_within_its_cost(topology, destination, node_costs, next_links, next, hops - 1)
   }
 }
