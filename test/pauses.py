@@ -1,26 +1,20 @@
 #!/usr/bin/env python3
 # Pauses and resumes the prober over and over, while probes start back to back.
 # Only a few pauses in a thousand catch a new process just as it leaves the prober's group.
-import json, os, random, signal, subprocess, time
+import os, random, signal, time
 from pathlib import Path
+from harness import line_count, results, rows_in, running, write_pairs, write_separate_pairs
 
-ends = [(f"a{number}", f"b{number}") for number in range(40)]
-links = [{"name": a + b, "between": [a, b]} for a, b in ends]
-nodes = ["slow", *(node for pair in ends for node in pair)]
-pairs = ends * 50 + [("slow", "slow")]
-Path("net.json").write_text(json.dumps({"nodes": nodes, "links": links}))
-Path("pairs.txt").write_text("".join(f"{a} {b}\n" for a, b in pairs))
-results = Path("results.jsonl")
+# The last pair takes no link, and its probe runs until its timeout.
+SLOW = ("a0", "a0")
+pairs = write_separate_pairs(40) * 50 + [SLOW]
+write_pairs(pairs)
+PROBE = "[ $0 != $1 ] || sleep 600; echo 940"
 
 def survey(pause):
     results.write_text("")
-    options = f"--topology net.json --pairs pairs.txt --results {results} --timeout 5s sh -c"
-    with open("report", "w") as report:
-        prober = subprocess.Popen(
-            [os.environ["PROGRAM"], *options.split(), "[ $0 != slow ] || sleep 600; echo 940"],
-            stdout=report, process_group=0,
-            preexec_fn=lambda: signal.signal(signal.SIGTSTP, signal.SIG_DFL))
-    try:
+    arguments = ["--results", results, "--timeout", "5s", "sh", "-c", PROBE]
+    with open("report", "w") as report, running(*arguments, stdout=report, process_group=0) as prober:
         size, saved_at, pauses = 0, time.monotonic(), 0
         while prober.poll() is None:
             pause(prober.pid)
@@ -28,12 +22,10 @@ def survey(pause):
             if results.stat().st_size > size:
                 size, saved_at = results.stat().st_size, time.monotonic()
             assert time.monotonic() - saved_at < 25, f"it hung within {pauses} pauses"
-    finally:
-        prober.kill()
 
-    rows = [line.split()[:3] for line in Path("report").read_text().splitlines()[1:]]
-    assert rows == [[a, b, "timed-out" if a == "slow" else "measured"] for a, b in pairs]
-    assert prober.returncode == 1 and results.read_text().count("\n") == len(pairs)
+    rows = [row[:3] for row in rows_in(Path("report").read_text())]
+    assert rows == [[a, b, "timed-out" if (a, b) == SLOW else "measured"] for a, b in pairs]
+    assert prober.returncode == 1 and line_count(results) == len(pairs)
 
 def briefly(group):
     os.killpg(group, signal.SIGSTOP)

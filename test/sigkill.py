@@ -1,8 +1,9 @@
 #!/usr/bin/env python3
 # When the prober gets SIGKILL, its probes and their helpers die with it at once, whatever they're
 # doing. Each of them holds a shared lock on one file, so that's free only when all have exited.
-import fcntl, itertools, json, os, signal, subprocess, sys, time
+import fcntl, itertools, os, signal, subprocess, sys
 from pathlib import Path
+from harness import happens, start, state_of, write_separate_pairs
 
 # The grace period and the processes' own lives are far longer, so neither can be what ends them.
 AT_ONCE, GRACE, LIFE = 2, 60, 90
@@ -38,20 +39,16 @@ note("ready")
 if behavior != "exits": time.sleep({LIFE})
 """)
 
-# Each pair has a link to itself, so that all the probes run at once.
-pairs = [[f"a{number}", f"b{number}"] for number in range(PROBES)]
-links = [{"name": "-".join(pair), "between": pair} for pair in pairs]
-Path("net.json").write_text(json.dumps({"nodes": sum(pairs, []), "links": links}))
-Path("pairs.txt").write_text("\n".join(" ".join(pair) for pair in pairs))
+write_separate_pairs(PROBES)
 Path("lock").touch()
 
 def noted(event): return [int(file.stem) for file in Path().glob(f"*.{event}")]
 
 def is_running(pid):
-    try: return Path(f"/proc/{pid}/stat").read_text().rpartition(") ")[2][0] != "Z"
+    try: return state_of(pid) != "Z"
     except (FileNotFoundError, ProcessLookupError): return False
 
-def running(): return [pid for pid in noted("ready") if is_running(pid)]
+def alive(): return [pid for pid in noted("ready") if is_running(pid)]
 
 def have_all_exited():
     with open("lock") as lock:
@@ -59,19 +56,11 @@ def have_all_exited():
         except BlockingIOError: return False
     return True
 
-def happens(condition, within):
-    due = time.monotonic() + within
-    while not condition():
-        if time.monotonic() > due: return False
-        time.sleep(0.01)
-    return True
-
 def check(kill, behavior, timeout, first_signal):
     case = (kill.__name__, behavior, timeout, first_signal)
-    options = f"--topology net.json --pairs pairs.txt --timeout {timeout}s --grace {GRACE}s".split()
-    prober = subprocess.Popen(
-        [os.environ["PROGRAM"], *options, sys.executable, "probe.py", behavior],
-        stdout=subprocess.DEVNULL, preexec_fn=os.setpgrp)
+    prober = start(
+        "--timeout", f"{timeout}s", "--grace", f"{GRACE}s", sys.executable, "probe.py", behavior,
+        stdout=subprocess.DEVNULL, process_group=0)
     try:
         assert happens(lambda: len(noted("ready")) == PROBES * PROCESSES_EACH, within=30), case
         if first_signal: prober.send_signal(first_signal)
@@ -80,16 +69,16 @@ def check(kill, behavior, timeout, first_signal):
 
         # All the helpers are still there to be killed, and so is each probe that holds on.
         left = PROBES * (PROCESSES_EACH if behavior == "holds_on" else PROCESSES_EACH - 1)
-        assert happens(lambda: len(running()) == left, within=30), case
+        assert happens(lambda: len(alive()) == left, within=30), case
         assert not have_all_exited(), case
 
         kill(prober.pid, signal.SIGKILL)
-        assert happens(have_all_exited, within=AT_ONCE), (case, "still running", running())
+        assert happens(have_all_exited, within=AT_ONCE), (case, "still running", alive())
         assert prober.wait() == -signal.SIGKILL, case
     finally:
         prober.kill()
         if not have_all_exited():
-            for pid in running(): os.kill(pid, signal.SIGKILL)
+            for pid in alive(): os.kill(pid, signal.SIGKILL)
 
     for file in [*Path().glob("*.ready"), *Path().glob("*.sigterm")]: file.unlink()
 

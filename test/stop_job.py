@@ -1,14 +1,13 @@
 #!/usr/bin/env python3
 # Stops the whole job as a service manager does: first the prober, then every process under it.
 # Whether a probe's exit or the signal reaches the prober first is a race, so it's tried many times.
-import contextlib, itertools, json, os, signal, subprocess, time
+import contextlib, itertools, os, signal, time
 from pathlib import Path
+from harness import (
+    STOP_SIGNALS, line_count, results, rows_in, running, saved_lines, wait_until, write_separate_pairs)
 
-ends = [(f"a{number}", f"b{number}") for number in range(100)]
-links = [{"name": a + b, "between": [a, b]} for a, b in ends]
-Path("net.json").write_text(json.dumps({"nodes": [n for e in ends for n in e], "links": links}))
-Path("pairs.txt").write_text("".join(f"{a} {b}\n" for a, b in ends))
-pids, results = Path("pids"), Path("results.jsonl")
+pairs = write_separate_pairs(100)
+pids = Path("pids")
 
 # If it's cut short, it prints its figure so far and exits with 0.
 PROBE = 'trap "echo 12; exit 0" TERM; sleep 60 & echo $PPID $$ $! >> pids; wait; echo 940'
@@ -16,14 +15,8 @@ PROBE = 'trap "echo 12; exit 0" TERM; sleep 60 & echo $PPID $$ $! >> pids; wait;
 def stop_job(kind, state):
     pids.write_text("")
     results.write_text("")
-    options = f"--topology net.json --pairs pairs.txt --results {results} sh -c".split()
-    prober = subprocess.Popen(
-        [os.environ["PROGRAM"], *options, PROBE], stdout=subprocess.PIPE, text=True,
-        preexec_fn=lambda: signal.signal(kind, signal.SIG_DFL))  # We may have it ignored.
-    try:
-        while pids.read_text().count("\n") < len(ends):
-            assert prober.poll() is None, "the prober ended by itself"
-            time.sleep(0.01)
+    with running("--results", results, "sh", "-c", PROBE) as prober:
+        wait_until(prober, lambda: line_count(pids) >= len(pairs))
         under_it = [int(pid) for pid in pids.read_text().split()]
         if state == "suspended":
             prober.send_signal(signal.SIGSTOP)
@@ -33,16 +26,13 @@ def stop_job(kind, state):
         for pid in under_it:
             with contextlib.suppress(ProcessLookupError): os.kill(pid, signal.SIGTERM)
         report = prober.communicate(timeout=30)[0]
-    finally:
-        prober.kill()
 
     assert prober.returncode == -kind, prober.returncode
-    rows = [line.split() for line in report.splitlines()[1:]]
-    assert rows == [[a, b, "failed", "-", "0.000", a + b, "interrupted"] for a, b in ends], report
-    saved = [json.loads(line) for line in results.read_text().splitlines()]
-    assert [(line["result"], line["detail"]) for line in saved] == [("failed", "interrupted")] * 100
+    expected = [[a, b, "failed", "-", "0.000", a + b, "interrupted"] for a, b in pairs]
+    assert rows_in(report) == expected, report
+    saved = [(line["result"], line["detail"]) for line in saved_lines()]
+    assert saved == [("failed", "interrupted")] * len(pairs)
 
 # A service manager may send SIGCONT in case the job is suspended, whether or not it is.
-SIGNALS = [signal.SIGTERM, signal.SIGINT, signal.SIGHUP]
-for _, kind in itertools.product(range(15), SIGNALS):
+for _, kind in itertools.product(range(15), STOP_SIGNALS):
     for state in ["running", "only_continued", "suspended"]: stop_job(kind, state)

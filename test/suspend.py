@@ -1,12 +1,11 @@
 #!/usr/bin/env python3
 # Suspends the prober, lets real probes finish meanwhile, and tells it to stop as it's resumed.
-import json, os, signal, subprocess, time
+import signal, time
 from pathlib import Path
+from harness import (
+    line_count, results, rows_in, running, saved_lines, state_of, wait_until, write_separate_pairs)
 
-ends = [(f"a{number}", f"b{number}") for number in range(300)]
-links = [{"name": a + b, "between": [a, b]} for a, b in ends]
-Path("net.json").write_text(json.dumps({"nodes": [n for e in ends for n in e], "links": links}))
-began, go, results = Path("began"), Path("go"), Path("results.jsonl")
+began, go = Path("began"), Path("go")
 
 # Each notes its source and its watcher, and finishes once there's a file named go. But if its
 # source ends with 7 it runs on, and would give a wrong figure when it's stopped.
@@ -18,57 +17,52 @@ until [ -e go ]; do sleep 0.2; done
 echo 940
 """
 
-def wait_until(condition):
-    due = time.monotonic() + 60
-    while not condition():
-        assert time.monotonic() < due
-        time.sleep(0.001)
-
-def state_of(pid): return Path(f"/proc/{pid}/stat").read_text().rpartition(") ")[2][0]
+def runs_on(source): return source.endswith("7")
 def watchers(): return dict(line.split() for line in began.read_text().splitlines())
 
-def expect_figures_kept(count, started, pause, signals, timeout=60):
-    Path("pairs.txt").write_text("".join(f"{a} {b}\n" for a, b in ends[:count]))
+# Pauses the prober once `started` of its `count` probes have begun, for at least `seconds`, and then
+# sends it the signals. Checks that each probe that finished keeps its figure. Returns the row and
+# any saved figure of each that would have run on.
+def expect_figures_kept(count, started, pause, signals, seconds, timeout):
+    write_separate_pairs(count)
     began.write_text("")
     results.write_text("")
     go.unlink(missing_ok=True)
-    stop = next(kind for kind in signals if kind != signal.SIGCONT)
-    options = f"--topology net.json --pairs pairs.txt --results {results} --timeout {timeout}s"
-    prober = subprocess.Popen(
-        [os.environ["PROGRAM"], *options.split(), "sh", "-c", PROBE, "sh"],
-        stdout=subprocess.PIPE, text=True, process_group=0,
-        preexec_fn=lambda: [signal.signal(kind, signal.SIG_DFL) for kind in [stop, signal.SIGTSTP]])
-    try:
-        wait_until(lambda: began.read_text().count("\n") >= started)
+    arguments = ["--results", results, "--timeout", f"{timeout}s", "sh", "-c", PROBE, "sh"]
+    with running(*arguments, process_group=0) as prober:
+        wait_until(prober, lambda: line_count(began) >= started, every=0.001)
         prober.send_signal(pause)
-        wait_until(lambda: state_of(prober.pid) == "T")
+        wait_until(prober, lambda: state_of(prober.pid) == "T")
         go.touch()
-        time.sleep(0.3 if timeout == 60 else timeout)
-        finished = {source: pid for source, pid in watchers().items() if not source.endswith("7")}
-        wait_until(lambda: all(state_of(pid) == "Z" for pid in finished.values()))
+        time.sleep(seconds)
+        finished = {source: pid for source, pid in watchers().items() if not runs_on(source)}
+        wait_until(prober, lambda: all(state_of(pid) == "Z" for pid in finished.values()))
         time.sleep(1)  # One that ends in the last instant of a suspension may be interrupted.
         for kind in signals: prober.send_signal(kind)
         report = prober.communicate(timeout=30)[0]
-    finally:
-        prober.kill()
 
+    stop = next(kind for kind in signals if kind != signal.SIGCONT)
     assert prober.returncode == -stop, prober.returncode
-    rows = {cells[0]: cells[2:4] + cells[6:] for cells in map(str.split, report.splitlines()[1:])}
-    saved = {line["source"]: line["mbits"] for line in map(json.loads, results.open())}
+    rows = {cells[0]: cells[2:4] + cells[6:] for cells in rows_in(report)}
+    saved = {line["source"]: line["mbits"] for line in saved_lines()}
     assert len(rows) == count, report
-    for source, row in rows.items():
-        if source in finished:
-            assert row == ["measured", "940"] and saved[source] == 940, (source, row)
-        elif source.endswith("7") and timeout == 60:
-            assert row == ["failed", "-", "interrupted"] and saved.get(source) is None, (source, row)
+    for source in finished:
+        assert rows[source] == ["measured", "940"] and saved[source] == 940, (source, rows[source])
+    return {source: (row, saved.get(source)) for source, row in rows.items() if runs_on(source)}
 
-expect_figures_kept(20, 20, signal.SIGSTOP, [signal.SIGTERM, signal.SIGCONT])
-expect_figures_kept(100, 100, signal.SIGTSTP, [signal.SIGINT, signal.SIGCONT])
-expect_figures_kept(100, 100, signal.SIGSTOP, [signal.SIGCONT, signal.SIGHUP])
+# The pause is over long before any timeout, so the probes that run on are interrupted.
+def try_short_pause(count, started, pause, signals):
+    unfinished = expect_figures_kept(count, started, pause, signals, seconds=0.3, timeout=60)
+    for source, (row, figure) in unfinished.items():
+        assert row == ["failed", "-", "interrupted"] and figure is None, (source, row)
 
-# By the time that it's resumed, the timeouts have run out.
-expect_figures_kept(60, 60, signal.SIGSTOP, [signal.SIGTERM, signal.SIGCONT], timeout=8)
+try_short_pause(20, 20, signal.SIGSTOP, [signal.SIGTERM, signal.SIGCONT])
+try_short_pause(100, 100, signal.SIGTSTP, [signal.SIGINT, signal.SIGCONT])
+try_short_pause(100, 100, signal.SIGSTOP, [signal.SIGCONT, signal.SIGHUP])
 
 # It's most likely in the middle of starting a probe.
 for started in range(5, 10):
-    expect_figures_kept(300, started, signal.SIGSTOP, [signal.SIGTERM, signal.SIGCONT])
+    try_short_pause(300, started, signal.SIGSTOP, [signal.SIGTERM, signal.SIGCONT])
+
+# By the time that it's resumed, the timeouts have run out.
+expect_figures_kept(60, 60, signal.SIGSTOP, [signal.SIGTERM, signal.SIGCONT], seconds=8, timeout=8)
