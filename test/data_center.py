@@ -1,7 +1,8 @@
 #!/usr/bin/env python3
 # The first probe starts within 20 s in a data center of 50,000 servers, and every path is right.
-import json, os, random, signal, subprocess, time
+import random, signal, time
 from pathlib import Path
+from harness import rows_in, running, wait_until, write_pairs, write_topology
 
 PROMPTLY = 20
 COUNT, RACK = 50_000, 40
@@ -23,26 +24,18 @@ def path_by(spine, i, j):
     return [f"h{i}-{leaf_of(i)}", f"{leaf_of(i)}-{spine}", f"{leaf_of(j)}-{spine}", f"h{j}-{leaf_of(j)}"]
 
 def expect_paths(topology, lines, paths):
-    Path("net.json").write_text(json.dumps(topology))
-    Path("pairs.txt").write_text("\n".join(lines))
+    write_topology(topology)
+    write_pairs(line.split() for line in lines)
     probed = Path("probed")
     probed.unlink(missing_ok=True)
-    due = time.monotonic() + PROMPTLY
-    options = "--topology net.json --pairs pairs.txt sh -c".split()
-    prober = subprocess.Popen(
-        [os.environ["PROGRAM"], *options, "touch probed; sleep 60"], stdout=subprocess.PIPE, text=True)
-    try:
-        while not probed.exists():
-            assert prober.poll() is None, "the prober ended by itself"
-            assert time.monotonic() < due, f"no probe started within {PROMPTLY} s"
-            time.sleep(0.01)
-        print(f"{time.monotonic() - due + PROMPTLY:.1f} s")
+    began = time.monotonic()
+    with running("sh", "-c", "touch probed; sleep 60") as prober:
+        wait_until(prober, probed.exists, within=PROMPTLY)
+        print(f"{time.monotonic() - began:.1f} s")
         prober.send_signal(signal.SIGTERM)
         report = prober.communicate(timeout=60)[0]
-    finally:
-        prober.kill()
 
-    assert [row.split()[5].split(",") for row in report.splitlines()[1:]] == paths
+    assert [row[5].split(",") for row in rows_in(report)] == paths
 
 lines = [f"h{i} h{j}" for i, j in pairs]
 by_first_spine = [path_by("sp0", i, j) for i, j in pairs]

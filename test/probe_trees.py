@@ -2,8 +2,9 @@
 # Runs real probes that start helpers, on a drawn network. The simulated machine can't show this,
 # since it doesn't track a probe's tree. Each probe locks a file for each of its links, and its
 # helper inherits the locks, so they last until both have exited.
-import itertools, json, os, random, subprocess, sys, time
+import itertools, json, random, sys, time
 from pathlib import Path
+from harness import rows_in, running, write_pairs, write_topology
 
 TIMEOUT, GRACE = 5, 1
 
@@ -58,25 +59,22 @@ plan = {
 }
 
 links = [{"name": node, "between": [node, above]} for node, above in parent.items()]
-Path("net.json").write_text(json.dumps({"nodes": nodes, "links": links}))
-Path("pairs.txt").write_text("\n".join(plan))
+write_topology({"nodes": nodes, "links": links})
+write_pairs(pairs)
 Path("plan.json").write_text(json.dumps(plan))
 
 began = time.monotonic()
-options = f"--topology net.json --pairs pairs.txt --timeout {TIMEOUT}s --grace {GRACE}s".split()
-run = subprocess.run(
-    [os.environ["PROGRAM"], *options, sys.executable, "probe.py"],
-    stdout=subprocess.PIPE, text=True, timeout=120)
-assert run.returncode == 1, run
+with running("--timeout", f"{TIMEOUT}s", "--grace", f"{GRACE}s", sys.executable, "probe.py") as prober:
+    report = prober.communicate(timeout=120)[0]
+assert prober.returncode == 1, report
 
-lines = run.stdout.splitlines()[1:]
-assert len(lines) == len(plan), run.stdout
-for line, (pair, probe) in zip(lines, plan.items()):
+rows = rows_in(report)
+assert len(rows) == len(plan), report
+for cells, (pair, probe) in zip(rows, plan.items()):
     _, result, detail = BEHAVIORS[probe["behavior"]]
     figure = probe["figure"] if result == "measured" else "-"
-    cells = line.split()
     probe["waited"] = float(cells.pop(4))
-    assert cells == f"{pair} {result} {figure} {','.join(probe['path'])} {detail}".split(), line
+    assert cells == f"{pair} {result} {figure} {','.join(probe['path'])} {detail}".split(), cells
     probe["start"] = float(Path(pair.replace(" ", "-") + ".start").read_text()) - began
 
 # A waiting time is no later than the probe's start, and covers those that had its links before.
@@ -86,4 +84,4 @@ for pair, probe in plan.items():
              if other["start"] < probe["start"] and set(other["path"]) & set(probe["path"])]
     earliest = max([0] + [other["waited"] + BEHAVIORS[other["behavior"]][0] for other in ahead])
     latest = probe["start"] if ahead else 0
-    assert earliest - ROUNDING <= probe["waited"] <= latest + ROUNDING, (pair, probe, run.stdout)
+    assert earliest - ROUNDING <= probe["waited"] <= latest + ROUNDING, (pair, probe, report)

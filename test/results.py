@@ -1,55 +1,45 @@
 #!/usr/bin/env python3
 # Tries --results with real files, locks and processes, and on a mesh of over 20,000 pairs.
-import itertools, json, os, resource, subprocess, time
+import itertools, json, os, resource, subprocess
 from pathlib import Path
+from harness import (
+    line_count, results, rows_in, saved_lines, start, wait_until, write_pairs, write_topology)
 
 servers = [f"s{number}" for number in range(144)]
 links = [{"name": f"{server}-up", "between": [server, "switch"]} for server in servers]
-Path("net.json").write_text(json.dumps({"nodes": ["switch", *servers], "links": links}))
+write_topology({"nodes": ["switch", *servers], "links": links})
 mesh = list(itertools.permutations(servers, 2))
-results = Path("results.jsonl")
 
 # Each pair has a figure of its own, with every digit that a float can hold.
 def figure(pair): return float(f"1{pair[0][1:]}.{pair[1][1:]}0123456789012345")
 PRINTS_FIGURE = 'echo "1${1#s}.${2#s}0123456789012345"'
 
 def begin_survey(pairs):
-    Path("pairs.txt").write_text("\n".join(" ".join(pair) for pair in pairs))
+    write_pairs(pairs)
     results.unlink(missing_ok=True)
 
-def start(probe=PRINTS_FIGURE, file=results, limit=None, stderr=subprocess.PIPE):
-    options = f"--topology net.json --pairs pairs.txt --results {file} sh -c".split()
-    return subprocess.Popen(
-        [os.environ["PROGRAM"], *options, probe, "sh"], stdout=subprocess.PIPE, stderr=stderr,
-        text=True, preexec_fn=limit and (lambda: resource.setrlimit(limit[0], (limit[1],) * 2)))
+def start_saving(probe=PRINTS_FIGURE, file=results, limit=None, stderr=subprocess.PIPE):
+    return start("--results", file, "sh", "-c", probe, "sh", limit=limit, stderr=stderr)
 
 def finish(prober):
     try: report, errors = prober.communicate(timeout=50)
     finally: prober.kill()
-    return prober.returncode, report.splitlines()[1:], errors
+    return prober.returncode, rows_in(report), errors
 
 def saved():
-    lines = [json.loads(line) for line in results.read_text().splitlines()]
+    lines = saved_lines()
     assert all(line["mbits"] == figure((line["source"], line["destination"])) for line in lines)
     return [(line["source"], line["destination"]) for line in lines]
-
-def line_count(): return results.read_text().count("\n") if results.exists() else 0
-
-def wait_until(prober, condition):
-    while not condition():
-        assert prober.poll() is None, finish(prober)
-        time.sleep(0.005)
 
 def expect_report(rows, pairs, earlier):
     assert len(rows) == len(pairs)
     for row, pair in zip(rows, pairs):
-        cells = row.split()
-        assert (*cells[:3], float(cells[3])) == (*pair, "measured", figure(pair)), row
-        assert row.endswith("from an earlier run") == (pair in earlier), row
+        assert (*row[:3], float(row[3])) == (*pair, "measured", figure(pair)), row
+        assert " ".join(row).endswith("from an earlier run") == (pair in earlier), row
 
 def expect_to_finish(pairs, **options):
     earlier = set(saved()) if results.exists() else set()
-    code, rows, errors = finish(start(**options))
+    code, rows, errors = finish(start_saving(**options))
     assert (code, errors) == (0, ""), (code, errors)
     expect_report(rows, pairs, earlier)
     assert sorted(saved()) == sorted(pairs)
@@ -68,8 +58,8 @@ pairs = [("s0", "s0"), *mesh[::20]]
 begin_survey(pairs)
 killed = []
 for count in range(50, 550, 50):
-    prober = start(f"if [ $1 = $2 ]; then touch began{count}; sleep 60; fi; {PRINTS_FIGURE}")
-    wait_until(prober, lambda: Path(f"began{count}").exists() and line_count() >= count)
+    prober = start_saving(f"if [ $1 = $2 ]; then touch began{count}; sleep 60; fi; {PRINTS_FIGURE}")
+    wait_until(prober, lambda: Path(f"began{count}").exists() and line_count(results) >= count)
     prober.kill()
     killed.append(prober)
 assert all(finish(prober)[0] == -9 for prober in killed)
@@ -78,17 +68,17 @@ expect_to_finish(pairs)
 # While one run has the file, another is refused, even by another name.
 pairs = mesh[:2]
 begin_survey(pairs)
-first = start(f'if [ "$2" = s2 ]; then until [ -e go ]; do sleep 0.05; done; fi; {PRINTS_FIGURE}')
-wait_until(first, lambda: line_count() == 1)
+first = start_saving(f'if [ "$2" = s2 ]; then until [ -e go ]; do sleep 0.05; done; fi; {PRINTS_FIGURE}')
+wait_until(first, lambda: line_count(results) == 1)
 os.symlink(results, "link")
 for name in [results, "link"]:
-    assert finish(start(file=name)) == (2, [], f"prober: {name}: in use by another run\n")
+    assert finish(start_saving(file=name)) == (2, [], f"prober: {name}: in use by another run\n")
 Path("go").touch()
 assert finish(first)[0] == 0 and saved() == pairs
 
 os.mkfifo("pipe")
 for name in ["pipe", ".", "/dev/null", "/dev/stdout", "/proc/version"]:
-    assert finish(start("touch probed", file=name))[:2] == (2, []), name
+    assert finish(start_saving("touch probed", file=name))[:2] == (2, []), name
 assert not Path("probed").exists()
 
 # The file can't grow beyond a few lines. It makes no difference if nobody reads the message.
@@ -97,7 +87,7 @@ reader, closed_pipe = os.pipe()
 os.close(reader)
 for stderr in [subprocess.PIPE, closed_pipe]:
     begin_survey(pairs)
-    code, rows, errors = finish(start(limit=(resource.RLIMIT_FSIZE, 1000), stderr=stderr))
+    code, rows, errors = finish(start_saving(limit=(resource.RLIMIT_FSIZE, 1000), stderr=stderr))
     assert code == 3 and 0 < len(saved()) < len(pairs), code
     assert errors is None or errors.count("\n") == 1 and "no more results" in errors, errors
     expect_report(rows, pairs, earlier=set())

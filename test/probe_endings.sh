@@ -1,5 +1,5 @@
 #!/bin/sh
-# Runs the built program, $PROGRAM, in an empty folder, with real processes that end in each way.
+# Real probes end in each way, and their helpers are gone before their links are used again.
 set -e
 
 cat > net.json <<'END'
