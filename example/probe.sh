@@ -1,5 +1,5 @@
 #!/bin/sh
-# A probe of simulated servers, which sends no traffic. Usage: probe.sh SOURCE DESTINATION
+# A probe of simulated servers, which sends no traffic. Usage: probe.sh SOURCE DESTINATION [NODE]
 case $2 in
   db2) echo "connection refused" >&2; exit 1 ;;
   backup) sleep 600 ;;  # This server never answers.

@@ -4,7 +4,7 @@ import ./report
 const sample = `{"source":"a","destination":"b","result":"measured","mbits":941.2,"waited":1.5,`
   + `"path":["a-up","b-up"],"nodes":["a","s1","b"],"detail":"","ended":"2027-01-07T09:30:00Z"}`
 
-test "an entry is written as README.md shows" {
+test "an entry is written with its fields in order, and no spaces" {
   entry = Entry {
     source: "a",
     destination: "b",
