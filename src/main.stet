@@ -126,12 +126,12 @@ fn run(options: Options) -> u8 {
 
   // This may remove a line that was cut off, so it comes after every other reason not to start.
   (results, entries) = open_results(options.results)
-  var saver = Saver { file: results, network }
 
   // This can take minutes and never waits, so it wouldn't notice a signal that had been caught.
   routes = routing.find_routes(network, wanted)
   known = carry_on.earlier_findings(network, wanted, routes, entries)
 
+  var saver = Saver { file: results, network }
   (exit_code, received) = interrupts.listen(program.grace + time_to_report, (take heard) => {
     stop = Stopping.new(heard, Lookout.start())
     findings = with Endings = edit saver {
